@@ -1,0 +1,67 @@
+const header = "division,date,seat,member,vote\n"
+
+fn day(text: Str) -> time.Date { time.Date.parse(text) else panic("that's a date") }
+
+fn refusal(text: Str) -> Text {
+  _ = parse(text) catch e { return e.message }
+  "accepted"
+}
+
+test "rows are grouped by division, in the order of each one's first row" {
+  rows = """
+    9,2026-03-02,Northgate,Ada,aye
+    2,2026-01-05,Northgate,Ada,abstain
+    9,2026-03-02,Harbour,Ben,no
+    """
+
+  expect parse(header + rows) == [
+    Division {
+      name: "9",
+      date: day("2026-03-02"),
+      votes: [
+        Vote { line: 2, seat: "Northgate", member: "Ada", choice: :aye },
+        Vote { line: 4, seat: "Harbour", member: "Ben", choice: :no },
+      ],
+    },
+    Division {
+      name: "2",
+      date: day("2026-01-05"),
+      votes: [Vote { line: 3, seat: "Northgate", member: "Ada", choice: :abstain }],
+    },
+  ]
+}
+
+test "a spreadsheet's export is read, with its columns in any order" {
+  text = "\u{feff}vote, member,teller,seat,date,division\r\n\r\n"
+    + "no,\"Quill, Ada\",Cy, Ynys Môn\t,2026-01-05,1\r\n"
+  expect parse(text)[0].votes
+    == [Vote { line: 3, seat: "Ynys Môn", member: "Quill, Ada", choice: :no }]
+}
+
+expect parse(header).is_empty()
+
+test "a file without the columns is refused, even if it has no rows" {
+  expect refusal("") == "the header has no division column"
+  expect refusal("division,date,seat,vote\n") == "the header has no member column"
+}
+
+test "a division with two dates is refused" {
+  expect refusal(header + "1,2026-01-05,A,Ada,aye\n1,2026-01-06,B,Ben,no\n")
+    == "line 3: division 1 is dated both 2026-01-05 and 2026-01-06"
+}
+
+test "a row that can't be read is refused, with its line" {
+  row = each(
+    "1,2026-02-30,A,Ada,aye",
+    "1,2026-01-05,A,Ada,maybe",
+    "1,2026-01-05,A,Ada,",
+    "1,2026-01-05,A, ,aye",
+    "1,2026-01-05,,Ada,aye",
+    ",2026-01-05,A,Ada,aye",
+    "1,2026-01-05,A,Ada",
+    "1,2026-01-05,A,Quill, Ada,aye",
+    "1,2026-01-05,A,\"Ada,aye",
+  )
+
+  expect refusal(header + row).contains("line 2")
+}
