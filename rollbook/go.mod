@@ -1,0 +1,3 @@
+module rollbook
+
+go 1.23
