@@ -1,0 +1,54 @@
+// Asks the keeper for the roll in force on a date.
+pub module
+
+import tasks
+import time
+import ./keeper { Book, Keeper, Seat, has_distinct_names }
+
+pub type Roll {
+  pub readonly date: time.Date,
+  pub readonly seats: List<Seat>,
+  positions: Map<Text, Size>,
+}
+  claim has_distinct_names(@seats)
+  claim every position, seat in @seats { @positions.get(seat.name) == position }
+  claim every name, position in @positions {
+    position < @seats.size and @seats[position].name == name
+  }
+
+// The keeper's answer listed a seat twice, or the keeper broke down while answering.
+pub data Rejected { date: time.Date }
+
+pub fn Roll.on(book: Book, date: time.Date) -> Roll fails Rejected {
+  // A roll is just what the keeper answered for that date.
+  claim if succeeds {
+    result.date == date and Keeper.seats_on(date: date) returned result.seats
+  }
+
+  // An answer that breaks the port's guarded claim is a panic, which this turns into a failure.
+  tasks.isolated(() => Roll.new(date, book.seats_on(date))) catch stop {
+    if stop.reason is not :panic { panic("asking for a roll was stopped: {stop.reason}") }
+    fail Rejected { date }
+  }
+}
+
+fn Roll.new(date: time.Date, seats: [Seat]) -> Roll {
+  proved require has_distinct_names(seats)
+  claim result.date == date and result.seats == seats
+
+  var positions = Map<Text, Size>()
+  for position, seat in seats { positions[seat.name] = position }
+  Roll { date, seats, positions }
+}
+
+pub fn Roll.find(self, name: Str) -> read Seat? {
+  claim if result is some(found) {
+    found.name == name and @seats.has(found) and every seat in @seats {
+      if seat.name == name { seat == found }
+    }
+  } else {
+    every seat in @seats { seat.name != name }
+  }
+
+  @seats[try @positions.get(name)]
+}
