@@ -6,6 +6,7 @@ folder src/tally trusted  // A restricted folder can't import a trusted one.
 
 // All that this program may access. If its code needs more, stet check says what to add.
 limits src/main.stet
-  may run nothing
+  may read args
+  only src/main may use files
 
 foreign src/roll/keeper sandboxed

@@ -1,0 +1,89 @@
+// These tests run main on a fake disk, with the real Go module.
+import sim
+import system { FakeDisk, FakeEnv, FakeLog, FakeStdout }
+import roll/keeper { Keeper, Seat }
+
+const example_history: [u8] = embed "../example/history.csv"
+const example_divisions: [u8] = embed "../example/divisions.csv"
+const example_tally: [u8] = embed "../example/tally.txt"
+
+const header = "division,date,seat,member,vote\n"
+
+fn example_files() -> FakeDisk {
+  var disk = FakeDisk.new()
+  disk.files["history"] = copy example_history
+  disk.files["divisions"] = copy example_divisions
+  disk
+}
+
+with Env = FakeEnv.new(),
+  Fs, Disk = example_files(),
+  Log = FakeLog.new(),
+  Stdout, Console = FakeStdout.new()
+
+test "the example's tally is printed" {
+  Env.arguments = ["history", "divisions"]
+  expect main() == 0 and Stdout.out == example_tally and Log.lines.is_empty()
+}
+
+test "a division without anomalies says so" {
+  Env.arguments = ["history", "divisions"]
+  Fs.files["divisions"] = concat([header, "Budget,2026-03-19,Harbour,Elin Marsh,aye\n"])
+  expect main() == 0
+  expect Stdout.out == """
+    Division  Date        Ayes  Noes  Abstentions  Absences  Vacancies  Seats
+    Budget    2026-03-19     1     0            0         3          0      4
+
+    No anomalies.
+
+    """
+}
+
+test "before the history begins, the roll is empty, and a name can't forge a line" {
+  Env.arguments = ["history", "divisions"]
+  Fs.files["divisions"] = concat([header, "1,2026-01-04,Harbour,\"B\nOkoro\",aye\n"])
+  expect main() == 0
+  expect Stdout.out == """
+    Division  Date        Ayes  Noes  Abstentions  Absences  Vacancies  Seats
+    1         2026-01-04     0     0            0         0          0      0
+
+    1 anomaly:
+    Division  Line  Seat     Member   Vote  Problem
+    1            2  Harbour  B\u{fffd}Okoro  aye   not counted: the seat wasn't on the roll
+
+    """
+}
+
+test "a roll that lists a seat twice stops the whole tally" {
+  Env.arguments = ["history", "divisions"]
+  sim.allow_panics(1)
+  seat = Seat { name: "Harbour", holder: "Ben Okoro" }
+  Keeper.seats_on.answer_next([seat])
+  Keeper.seats_on.answer_next([seat, seat])
+  expect main() == 4 and Stdout.out.is_empty()
+  expect Log.lines.last()
+    == "tally: the roll for 2026-02-24 is rejected: it lists a seat twice, or the roll module failed"
+}
+
+test "a mistake in the history is reported with its file and line" {
+  Env.arguments = ["history", "divisions"]
+  Fs.files["history"] = concat([example_history, "2026-05-01,vacate,Westmoor,,\n"])
+  expect main() == 1 and Stdout.out.is_empty()
+  expect Log.lines
+    == ["tally: history: line 9: can't vacate Westmoor on 2026-05-01: it isn't on the roll"]
+}
+
+test "a mistake in the division lists is reported with its file and line" {
+  Env.arguments = ["history", "divisions"]
+  Fs.files["divisions"] = concat([example_divisions, "3,2026-04-15,Eastmoor,Cerys Vane,no\n"])
+  expect main() == 1 and Stdout.out.is_empty()
+  expect Log.lines
+    == ["tally: divisions: line 15: division 3 is dated both 2026-04-14 and 2026-04-15"]
+}
+
+test "a file that's missing, or isn't UTF-8, can't be read" {
+  Fs.files["latin-1"] = concat([header, "1,2026-01-20,Ynys M", [0xf4], "n,Ada,aye\n"])
+  name = each("missing", "latin-1")
+  Env.arguments = ["history", name]
+  expect main() == 2 and Stdout.out.is_empty() and Log.lines[0].starts_with("tally: {name}: ")
+}
