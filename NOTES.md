@@ -18,3 +18,18 @@
    an anomaly and never counted.
 5. A vacant seat is counted as vacant, never as absent.
 6. A holder's own vote is never lost, whatever anyone else recorded for that seat.
+
+## Other rules
+- Seats, members and divisions are matched by their exact spelling, apart from spaces and tabs at
+  either end. A vote under a misspelled name is an anomaly, and leaves the holder absent.
+- Two seats may have holders of the same name, since they may be different people.
+- A holder's vote that's recorded twice in the same way counts once, and the repeat is an anomaly.
+- Divisions are printed in the order of their first rows, and a division's rows needn't be together.
+- A division's name is unique in its session, so one with two dates refuses the file. So does a
+  blank cell in one of the five columns, or a vote other than `aye`, `no` or `abstain`.
+- A division dated before the history begins has an empty roll, so all its votes are anomalies. One
+  dated after the last change uses the last roll.
+- The history needn't be in date order. Changes of one date apply in the order they're written.
+- A change that couldn't have happened, such as filling a seat that's held, refuses the whole history.
+- A seat that was merged away may be created again under the same name.
+- Columns may be in any order, and any others are ignored.
