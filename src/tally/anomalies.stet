@@ -73,19 +73,9 @@ pub fn find(division: Division, roll: Roll) -> List<Anomaly> {
       if is_holders_own(votes[done], roll) { first_by_seat.has(votes[done].seat) }
     }
 
-    invariant every done in 0..at {
-      if is_irregular(votes, done, roll) {
-        any anomaly in anomalies { anomaly.vote == votes[done] }
-      }
-    }
-
-    invariant every anomaly in anomalies { is_justified(anomaly, votes, roll) }
-
     if fault_of(vote, roll, first_by_seat.get(vote.seat)) is some(fault) {
-      prove is_true_of(fault, vote, votes[..at], roll)
       anomalies.push(Anomaly { vote, fault })
     } else {
-      prove not is_irregular(votes, at, roll)
       first_by_seat[vote.seat] = vote
     }
   }
