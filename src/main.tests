@@ -54,6 +54,27 @@ test "before the history begins, the roll is empty, and a name can't forge a lin
     """
 }
 
+test "every anomaly of a long list is printed" {
+  Env.arguments = ["history", "divisions"]
+  var votes = "", rows = ""
+  for line in 2..=1200 {
+    votes += "1,2026-01-20,Nowhere,M{line.zero_pad(5)},aye\n"
+    rows += "1         {"{line}".pad_start(4)}  Nowhere  M{line.zero_pad(5)}  aye   "
+    rows += "not counted: the seat wasn't on the roll\n"
+  }
+
+  Fs.files["divisions"] = concat([header, votes])
+  expect main() == 0
+  expect Stdout.out == """
+    Division  Date        Ayes  Noes  Abstentions  Absences  Vacancies  Seats
+    1         2026-01-20     0     0            0         4          0      4
+
+    1,199 anomalies:
+    Division  Line  Seat     Member  Vote  Problem
+    {rows}
+    """
+}
+
 test "a roll that lists a seat twice stops the whole tally" {
   Env.arguments = ["history", "divisions"]
   sim.allow_panics(1)

@@ -1,53 +1,74 @@
 // Lays out the official tally, and the anomalies below it.
 import unicode
-import tally/anomalies { Fault }
+import tally/anomalies { Anomaly, Fault }
 import tally/session { Outcome }
 
-pub fn format(outcomes: [Outcome]) -> Text { "{tally_table(outcomes)}\n{anomaly_table(outcomes)}" }
+const anomaly_heading: List<Text> = ["Division", "Line", "Seat", "Member", "Vote", "Problem"]
+
+pub fn format(outcomes: [Outcome]) -> Text {
+  claim result.starts_with(tally_table(outcomes)) and result.ends_with(anomaly_table(outcomes))
+
+  "{tally_table(outcomes)}\n{anomaly_table(outcomes)}"
+}
 
 fn tally_table(outcomes: [Outcome]) -> Text {
+  // The table that's returned has a row for each division, in order, below its heading.
+  claim any unicode.format_table(rows, _) returned table {
+    result == table
+      and rows.size == 1 + outcomes.size
+      and every at, outcome in outcomes { rows[1 + at] == tally_row(outcome) }
+  }
+
   var rows: List<List<Text>> = [
     ["Division", "Date", "Ayes", "Noes", "Abstentions", "Absences", "Vacancies", "Seats"],
   ]
 
-  for outcome in outcomes {
-    tally = outcome.tally
-    rows.push([
-      outcome.division,
-      "{outcome.date}",
-      "{tally.ayes}",
-      "{tally.noes}",
-      "{tally.abstentions}",
-      "{tally.absences}",
-      "{tally.vacancies}",
-      "{tally.seats}",
-    ])
-  }
-
+  for outcome in outcomes { rows.push(tally_row(outcome)) }
   unicode.format_table(rows, [:left, :left, :right, :right, :right, :right, :right, :right])
 }
 
-fn anomaly_table(outcomes: [Outcome]) -> Text {
-  count = outcomes.sum(outcome => outcome.anomalies.size)
-  if count == 0 { return "No anomalies.\n" }
+fn tally_row(outcome: Outcome) -> List<Text> {
+  tally = outcome.tally
+  [
+    outcome.division,
+    "{outcome.date}",
+    "{tally.ayes}",
+    "{tally.noes}",
+    "{tally.abstentions}",
+    "{tally.absences}",
+    "{tally.vacancies}",
+    "{tally.seats}",
+  ]
+}
 
-  var rows: List<List<Text>> = [["Division", "Line", "Seat", "Member", "Vote", "Problem"]]
-  for outcome in outcomes {
-    for anomaly in outcome.anomalies {
-      vote = anomaly.vote
-      problem = describe(anomaly.fault)
-      rows.push([
-        outcome.division,
-        "{vote.line}",
-        vote.seat,
-        vote.member,
-        vote.choice.name,
-        problem,
-      ])
+fn anomaly_table(outcomes: [Outcome]) -> Text {
+  // Unless there are no anomalies, the text ends with a table of all their rows, below its heading.
+  claim if outcomes.any(outcome => not outcome.anomalies.is_empty()) {
+    any unicode.format_table(rows, _) returned table {
+      result.ends_with(table) and rows == [anomaly_heading] + outcomes.flat_map(anomaly_rows)
     }
   }
 
+  count = outcomes.sum(outcome => outcome.anomalies.size)
+  if count == 0 { return "No anomalies.\n" }
+
+  var rows: List<List<Text>> = [anomaly_heading]
+  rows.append(outcomes.flat_map(anomaly_rows))
   "{count.with_noun("anomaly", "anomalies")}:\n{unicode.format_table(rows, [:left, :right])}"
+}
+
+fn anomaly_rows(outcome: Outcome) -> List<List<Text>> {
+  claim result.size == outcome.anomalies.size
+  claim every at, anomaly in outcome.anomalies {
+    result[at] == anomaly_row(outcome.division, anomaly)
+  }
+
+  outcome.anomalies.map(anomaly => anomaly_row(outcome.division, anomaly))
+}
+
+fn anomaly_row(division: Str, anomaly: Anomaly) -> List<Text> {
+  vote = anomaly.vote
+  [division, "{vote.line}", vote.seat, vote.member, vote.choice.name, describe(anomaly.fault)]
 }
 
 fn describe(fault: Fault) -> Text {
