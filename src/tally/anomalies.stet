@@ -44,13 +44,19 @@ spec fn is_irregular(votes: [Vote], at: Int, roll: Roll) -> Bool {
       or any earlier in 0..at { is_same_voter(votes[earlier], votes[at]) })
 }
 
+// The irregular ones among the first `count` votes, in their order.
+spec fn irregular_votes(votes: [Vote], count: Int, roll: Roll) -> [Vote] {
+  if count <= 0 { return [] }
+  before = irregular_votes(votes, count - 1, roll)
+  if is_irregular(votes, count - 1, roll) { before + [votes[count - 1]] } else { before }
+}
+
 spec fn is_justified(anomaly: Anomaly, votes: [Vote], roll: Roll) -> Bool {
   any at, vote in votes {
     vote == anomaly.vote and is_true_of(anomaly.fault, vote, votes[..at], roll)
   }
 }
 
-// Returns the anomalies in the order of their votes.
 pub fn find(division: Division, roll: Roll) -> List<Anomaly> {
   proved require roll.date == division.date
   claim every at, vote in division.votes {
@@ -59,12 +65,17 @@ pub fn find(division: Division, roll: Roll) -> List<Anomaly> {
     }
   }
 
+  // Each is listed just once, in the order of the votes.
+  claim result.map(anomaly => anomaly.vote)
+    == irregular_votes(division.votes, division.votes.size, roll)
+
   // Nobody is wrongly accused.
   claim every anomaly in result { is_justified(anomaly, division.votes, roll) }
 
   votes = division.votes
   var anomalies = List<Anomaly>(), first_by_seat = Map<Text, Vote>()
   for at, vote in votes {
+    invariant anomalies.map(anomaly => anomaly.vote) == irregular_votes(votes, at, roll)
     invariant every seat, first in first_by_seat {
       first.seat == seat and is_holders_own(first, roll) and votes[..at].has(first)
     }

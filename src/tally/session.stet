@@ -18,6 +18,21 @@ pub fn outcomes(session: [Division], book: Book) -> List<Outcome> fails roll.Rej
     }
   }
 
+  // Each outcome is that of all the division's votes, against the roll of its own date.
+  claim if succeeds {
+    every at, division in session {
+      any Roll.on(_, date) returned in_force {
+        date == division.date
+          and in_force.date == date
+          and result[at].tally == Tally.of(division, in_force)
+          and result[at].anomalies == anomalies.find(division, in_force)
+      }
+    }
+  }
+
+  // The session fails just when a roll is rejected.
+  claim fails == (Roll.on failed _)
+
   var outcomes = List<Outcome>()
   for division in session {
     in_force = Roll.on(book, division.date)
