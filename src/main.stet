@@ -4,6 +4,7 @@
 import cli
 import divisions
 import io
+import roll
 import system
 import roll/keeper { Book }
 import tally/session
@@ -32,7 +33,23 @@ fn read_text(file: cli.File) -> Text {
   }
 }
 
+// Nothing is printed but the report on a whole session, as it was read and tallied.
+claim before io.write_stdout(output) {
+  any session.outcomes(lists, _) returned outcomes {
+    divisions.parse returned lists and output == report.format(outcomes).bytes
+  }
+}
+
+// One rejected roll is enough to stop it.
+claim before io.write_stdout(_) { roll.Roll.on never failed }
+
+claim never uses Stdout except [io.write_stdout, cli.read, cli.report]
+
 fn run(options: Options) {
+  claim if succeeds {
+    io.write_stdout.calls.size == 1 and io.write_stdout never failed
+  }
+
   history = read_text(options.history)
   book = Book.load(history) catch e {
     fail Failure { cause: :invalid_input, message: "{options.history}: {e.message}" }

@@ -79,11 +79,12 @@ test "a roll that lists a seat twice stops the whole tally" {
   Env.arguments = ["history", "divisions"]
   sim.allow_panics(1)
   seat = Seat { name: "Harbour", holder: "Ben Okoro" }
-  Keeper.seats_on.answer_next([seat])
+  (accepted, date) = each((0, "2026-01-20"), (1, "2026-02-24"), (2, "2026-04-14"))
+  for _ in 0..accepted { Keeper.seats_on.answer_next([seat]) }
   Keeper.seats_on.answer_next([seat, seat])
   expect main() == 4 and Stdout.out.is_empty()
   expect Log.lines.last()
-    == "tally: the roll for 2026-02-24 is rejected: it lists a seat twice, or the roll module failed"
+    == "tally: the roll for {date} is rejected: it lists a seat twice, or the roll module failed"
 }
 
 test "a mistake in the history is reported with its file and line" {
@@ -105,6 +106,18 @@ test "a mistake in the division lists is reported with its file and line" {
 test "a file that's missing, or isn't UTF-8, can't be read" {
   Fs.files["latin-1"] = concat([header, "1,2026-01-20,Ynys M", [0xf4], "n,Ada,aye\n"])
   name = each("missing", "latin-1")
-  Env.arguments = ["history", name]
+  Env.arguments = if each(true, false) { ["history", name] } else { [name, "divisions"] }
   expect main() == 2 and Stdout.out.is_empty() and Log.lines[0].starts_with("tally: {name}: ")
+}
+
+test "the command needs just its two files" {
+  Env.arguments =
+    ["history", "divisions", "divisions"].first_items(each(0, 1, 3)).map(name => "{name}")
+  expect main() == 2 and Stdout.out.is_empty() and not Log.lines.is_empty()
+}
+
+test "the two files can't be swapped" {
+  Env.arguments = ["divisions", "history"]
+  expect main() == 1 and Stdout.out.is_empty()
+  expect Log.lines == ["tally: divisions: the header has no change column"]
 }

@@ -94,3 +94,20 @@ pub proof fn a_stray_vote_changes_nothing(
   require every seat in roll.seats { seat.name != stray.seat or seat.holder != stray.member }
   claim Tally.of(tampered, roll) == Tally.of(honest, roll)
 }
+
+spec fn has_holders_vote(votes: [Vote], seat: Seat) -> Bool {
+  any vote in votes { vote.seat == seat.name and seat.holder == vote.member }
+}
+
+// Whatever else is in the list, each holder who voted is counted as taking part, and only those
+// who didn't are absent.
+pub proof fn no_holders_vote_is_lost(division: Division, roll: Roll) {
+  require division.date == roll.date
+
+  spec tally = Tally.of(division, roll)
+  claim tally.ayes + tally.noes + tally.abstentions
+    == roll.seats.count(seat => has_holders_vote(division.votes, seat))
+  claim tally.absences == roll.seats.count(
+    seat => seat.holder is not none and not has_holders_vote(division.votes, seat)
+  )
+}
