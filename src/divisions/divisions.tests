@@ -50,6 +50,13 @@ test "a division with two dates is refused" {
     == "line 3: division 1 is dated both 2026-01-05 and 2026-01-06"
 }
 
+test "a second date is refused, whether it's earlier or later, and wherever its row is" {
+  other = each("2026-06-14", "2026-06-16", "2026-05-15", "2026-07-15", "2025-06-15", "9999-06-15")
+  between = each("1,2026-06-15,B,Ben,no\n", "2,{other},B,Ben,no\n")
+  expect refusal(header + "1,2026-06-15,A,Ada,aye\n{between} 1 ,{other},C,Cy,no\n")
+    == "line 4: division 1 is dated both 2026-06-15 and {other}"
+}
+
 test "a row that can't be read is refused, with its line" {
   row = each(
     "1,2026-02-30,A,Ada,aye",
