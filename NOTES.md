@@ -22,6 +22,7 @@
 ## Other rules
 - Seats, members and divisions are matched by their exact spelling, apart from spaces and tabs at
   either end. A vote under a misspelled name is an anomaly, and leaves the holder absent.
+- Lines end in LF or CR LF, and the two are the same inside a quoted name.
 - Two seats may have holders of the same name, since they may be different people.
 - A holder's vote that's recorded twice in the same way counts once, and the repeat is an anomaly.
 - Divisions are printed in the order of their first rows, and a division's rows needn't be together.
@@ -32,4 +33,5 @@
 - The history needn't be in date order. Changes of one date apply in the order they're written.
 - A change that couldn't have happened, such as filling a seat that's held, refuses the whole history.
 - A seat that was merged away may be created again under the same name.
-- Columns may be in any order, and any others are ignored.
+- Columns may be in any order, and any others are ignored. One of the five that's there twice refuses
+  the file.

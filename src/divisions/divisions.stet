@@ -20,6 +20,8 @@ data Row { division: Name, date: time.Date, seat: Name, member: Name, vote: Choi
 
 Row is csv.Csv
 
+const padding = ascii_set(" \t")  // This is what `trim_cells` removes.
+
 // Returns the divisions in the order of their first rows. A division's rows needn't be together.
 pub fn parse(text: Str) -> List<Division> fails InvalidList {
   group_rows(text) catch e {
@@ -34,25 +36,41 @@ pub fn parse(text: Str) -> List<Division> fails InvalidList {
 fn group_rows(text: Str) -> List<Division> {
   // Every row ends up in a division of its own name and date, so none meets another day's roll.
   claim if succeeds {
-    every Session.add(_, row, line) returned _ {
-      any division in result { holds(division, row, line) }
+    every csv.LineReader.decode<Row>(_, _) returned row {
+      any division in result { holds(division, row) }
     }
   }
 
-  claim if succeeds { Session.add never failed }
+  // No vote is added or doubled.
+  claim if succeeds {
+    result.sum(division => division.votes.size) == csv.LineReader.decode.calls.size
+  }
 
-  var reader = csv.named_reader(text, ',')
-  reader.rename_columns(name => name.trim())
-  check_header(reader.names)
+  check_header(text)
+  var reader = csv.named_line_reader_with(csv.Options {
+    header_rules: csv.HeaderRules { duplicate_names: :first },
+    max_row_bytes: text.size + 1,
+  })
 
+  // Dropping each line's ending turns a CR LF inside quotes into an LF. The Go module does that to
+  // the history, and a name has to be read the same way in both files.
   var session = Session { by_name: Map() }
-  while reader.next() {
-    invariant every Session.add(_, row, line) returned _ {
-      session.by_name.get(row.division) is some(division) and holds(division, row, line)
+  for line in text.lines() {
+    invariant every csv.LineReader.decode<Row>(_, _) returned row {
+      session.by_name.get(row.division) is some(division) and holds(division, row)
     }
 
-    session.add(reader.decode<Row>(csv.RecordOptions { trim_cells: true }), reader.line)
+    invariant session.by_name.values().sum(division => division.votes.size)
+      == csv.LineReader.decode.calls.size
+
+    match reader.add_line(line) {
+      :row => session.add(reader.decode<Row>(csv.RecordOptions { trim_cells: true }), reader.line)
+      :need_input => {}
+      :invalid(kind) => fail csv.ParseError { line: reader.error_line(), kind }
+    }
   }
+
+  if reader.end() is :invalid(kind) { fail csv.ParseError { line: reader.error_line(), kind } }
 
   session.by_name.values()
 }
@@ -61,10 +79,10 @@ spec fn vote_in(row: Row, line: Size) -> Vote {
   Vote { line, seat: row.seat, member: row.member, choice: row.vote }
 }
 
-spec fn holds(division: Division, row: Row, line: Size) -> Bool {
-  division.name == row.division
-    and division.date == row.date
-    and division.votes.has(vote_in(row, line))
+spec fn holds(division: Division, row: Row) -> Bool {
+  division.name == row.division and division.date == row.date and any vote in division.votes {
+    vote.seat == row.seat and vote.member == row.member and vote.choice == row.vote
+  }
 }
 
 // The divisions that have been read so far.
@@ -102,11 +120,15 @@ fn Session.add(edit self, take row: Row, line: Size) {
 }
 
 // Decoding only notices a missing column when there's a row, so an empty file would pass for a
-// session with no divisions.
-fn check_header(names: [Text]) {
+// session with no divisions. It also takes the first of two columns with one name.
+fn check_header(text: Str) {
+  var reader = csv.reader(text, ',')
+  _ = reader.next()
   for column in csv.column_names<Row>() {
-    if not names.has(column) {
-      fail InvalidList { message: "the header has no {column} column" }
+    match reader.row.count(name => name.trim_chars(padding) == column) {
+      0 => fail InvalidList { message: "the header has no {column} column" }
+      1 => {}
+      else => fail InvalidList { message: "the header has more than one {column} column" }
     }
   }
 }

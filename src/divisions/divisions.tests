@@ -40,6 +40,25 @@ test "a spreadsheet's export is read, with its columns in any order" {
 
 expect parse(header).is_empty()
 
+test "a line break inside a name is read as LF, as it is in the history" {
+  rows = "1,2026-01-05,\"A{each("\n", "\r\n")}\r\nB\",Ada,aye\r\n1,2026-01-05,C,Cy,no"
+  expect parse(header + rows)[0].votes == [
+    Vote { line: 2, seat: "A\n\nB", member: "Ada", choice: :aye },
+    Vote { line: 5, seat: "C", member: "Cy", choice: :no },
+  ]
+}
+
+test "other columns are ignored, even if they share a name or are very long" {
+  text =
+    "note,division,date,seat,member,vote,note\nx,1,2026-01-05,A,Ada,aye,{"y".repeat(2_000_000)}"
+  expect parse(text)[0].votes == [Vote { line: 2, seat: "A", member: "Ada", choice: :aye }]
+}
+
+test "one of the five columns can't be there twice" {
+  expect refusal("division,date,seat,member,vote,{each("vote", " vote\t")}\n")
+    == "the header has more than one vote column"
+}
+
 test "a file without the columns is refused, even if it has no rows" {
   expect refusal("") == "the header has no division column"
   expect refusal("division,date,seat,vote\n") == "the header has no member column"
@@ -68,6 +87,9 @@ test "a row that can't be read is refused, with its line" {
     "1,2026-01-05,A,Ada",
     "1,2026-01-05,A,Quill, Ada,aye",
     "1,2026-01-05,A,\"Ada,aye",
+    "1,2026-01-05,A,Ada\r,aye",
+    "1,2026-01-05,A,Ada,aye\r\r\n",
+    ",,,,",
   )
 
   expect refusal(header + row).contains("line 2")
