@@ -22,7 +22,8 @@
 ## Other rules
 - Seats, members and divisions are matched by their exact spelling, apart from spaces and tabs at
   either end. A vote under a misspelled name is an anomaly, and leaves the holder absent.
-- Lines end in LF or CR LF, and the two are the same inside a quoted name.
+- Lines end in LF or CR LF, and the two are the same inside a quoted name. Any other CR outside
+  quotes refuses the file.
 - Two seats may have holders of the same name, since they may be different people.
 - A holder's vote that's recorded twice in the same way counts once, and the repeat is an anomaly.
 - Divisions are printed in the order of their first rows, and a division's rows needn't be together.

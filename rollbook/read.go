@@ -14,6 +14,10 @@ var columns = []string{"date", "change", "seat", "holder", "into"}
 // Parse reads a history from CSV text. Its header names the columns date, change, seat, holder and
 // into, in any order, and any other columns are ignored.
 func Parse(text string) (*Book, error) {
+	if err := checkLineEndings(text); err != nil {
+		return nil, err
+	}
+
 	reader := csv.NewReader(strings.NewReader(strings.TrimPrefix(text, "\ufeff")))
 	header, err := reader.Read()
 	if err != nil && err != io.EOF {
@@ -49,6 +53,23 @@ func Parse(text string) (*Book, error) {
 			Into:   cell("into"),
 		})
 	}
+}
+
+// checkLineEndings refuses a CR outside quotes that doesn't begin a CR LF, as the reader of
+// division lists does. encoding/csv would keep it as part of a name, or as a vacant seat's holder.
+func checkLineEndings(text string) error {
+	line, quoted := 1, false
+	for at, char := range text {
+		switch {
+		case char == '"':
+			quoted = !quoted
+		case char == '\n':
+			line++
+		case char == '\r' && !quoted && !strings.HasPrefix(text[at:], "\r\n"):
+			return fmt.Errorf("line %d: a CR isn't followed by an LF", line)
+		}
+	}
+	return nil
 }
 
 func findColumns(header []string) (map[string]int, error) {

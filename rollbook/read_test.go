@@ -39,3 +39,37 @@ func TestAFileThatCannotBeReadIsRefused(t *testing.T) {
 		}
 	}
 }
+
+// The reader of division lists does just the same, and a name has to match in both.
+func TestANameLosesOnlyItsPaddingAndTheCROfALineBreak(t *testing.T) {
+	for cell, want := range map[string]string{
+		" \tA  b\t ":     "A  b",
+		"\" A \"":        "A",
+		"\u00a0A\u3000":  "\u00a0A\u3000",
+		"\vA\f":          "\vA\f",
+		"\"\nA\r\n\"":    "\nA\n",
+		"\"\rA\"\"\r\"":  "\rA\"\r",
+		"#e\u0301\ufeff": "#e\u0301\ufeff",
+	} {
+		book, err := Parse(header +
+			"2026-01-02,create," + cell + "," + cell + ",\n" +
+			" 2026-01-02\t, create\t,Old, \t, \t\n" +
+			"2026-01-02,merge,Old,," + cell + "\n")
+		if err != nil {
+			t.Errorf("for %q, got %v", cell, err)
+		} else if got := book.On(january(2)); !slices.Equal(got, []Seat{{want, want}}) {
+			t.Errorf("for %q, got %q, want %q", cell, got, want)
+		}
+	}
+}
+
+// If the CR were kept, it would be the holder of a vacant seat, which would be counted as absent.
+func TestAStrayCRIsRefused(t *testing.T) {
+	opening := "date,change,seat,into,holder\n2026-01-02,create,\"A\r\nB\",,\r\n"
+	for _, ending := range []string{"\r\r\n", "\r \n", "\r"} {
+		_, err := Parse(opening + "2026-01-02,create,C,," + ending)
+		if want := "line 4: a CR isn't followed by an LF"; err == nil || err.Error() != want {
+			t.Errorf("for %q, got %v, want %s", ending, err, want)
+		}
+	}
+}
