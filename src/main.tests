@@ -2,6 +2,8 @@
 import sim
 import system { FakeDisk, FakeEnv, FakeLog, FakeStdout }
 import roll/keeper { Keeper, Seat }
+import ./model { Event, Session }
+import ./sheets { Layout }
 
 const example_history: [u8] = embed "../example/history.csv"
 const example_divisions: [u8] = embed "../example/divisions.csv"
@@ -120,4 +122,39 @@ test "the two files can't be swapped" {
   Env.arguments = ["divisions", "history"]
   expect main() == 1 and Stdout.out.is_empty()
   expect Log.lines == ["tally: divisions: the header has no change column"]
+}
+
+// Writes both files, and returns the line of each event and of each vote.
+fn write_files(session: Session, events: [Event], layouts: [Layout; 2]) -> (List<Int>, List<Int>) {
+  changes = events.map(event => session.history_row(event))
+  history = layouts[0].write(["date", "change", "seat", "holder", "into"], changes)
+  votes = layouts[1].write(["division", "date", "seat", "member", "vote"], session.vote_rows())
+  Env.arguments = ["history", "divisions"]
+  Fs.files["history"] = copy history.text.bytes
+  Fs.files["divisions"] = copy votes.text.bytes
+  (history.lines, votes.lines)
+}
+
+test "a session prints what the model says, however its files are written" (
+  session: Session,
+  layouts: [Layout; 2],
+) {
+  (_, lines) = write_files(session, session.possible_events(), layouts)
+  expect main() == 0 and Log.lines.is_empty()
+  expect Stdout.out.utf8() == session.report(lines)
+}
+
+test "a history is refused at its earliest impossible change" (
+  session: Session,
+  layouts: [Layout; 2],
+) {
+  events = session.all_events()
+  (lines, _) = write_files(session, events, layouts)
+  (_, impossible) = model.replay(events, 5)
+  if impossible.first() is some(at) {
+    expect main() == 1 and Stdout.out.is_empty()
+    expect Log.lines[0].starts_with("tally: history: line {lines[at]}: can't ")
+  } else {
+    expect main() == 0
+  }
 }

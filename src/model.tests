@@ -1,0 +1,229 @@
+// A plain model of the whole command, which says what two files hold and what has to be printed
+// for them. It shares no code with the program, and never compares names by their text.
+import unicode
+
+// The second seat's name and the second member's are the first's with this one difference.
+pub type Twist =
+  | capitals
+  | two_spaces
+  | combining_accent
+  | no_break_space
+  | wide_space
+  | form_feed
+  | line_break
+  | carriage_return
+  | byte_order_mark
+  | punctuation
+
+fn Twist.of(self, name: Str) -> Text {
+  match self {
+    :capitals => name.upper_ascii()
+    :two_spaces => name.replace(" ", "  ")
+    :combining_accent => name.replace("ô", "o\u{302}")
+    :no_break_space => "{name}\u{a0}"
+    :wide_space => "\u{3000}{name}"
+    :form_feed => "\u{c}{name}\u{c}"
+    :line_break => "\n{name}\n"
+    :carriage_return => "{name}\r"
+    :byte_order_mark => "\u{feff}{name}"
+    :punctuation => "#\"{name}\","
+  }
+}
+
+type Place = island | twin | north
+type Person = sion | twin
+type Motion = budget | twin | ninth
+type Way = aye | no | abstain
+type Change = create(Person?) | vacate | fill(Person) | merge(Place)
+type Standing = off_roll | vacant | held(Person)
+
+// Seats only change on the middle four of these days.
+const dates: [Str] = [
+  "1969-12-31", "2025-12-31", "2026-01-02", "2026-02-01", "2026-02-02", "9999-12-31",
+]
+
+type Day = Int where 0 <= it <= 5
+type ChangeDay = Int where 1 <= it <= 4
+
+pub data Event { place: Place, change: Change, day: ChangeDay }
+data Mark { motion: Motion, place: Place, person: Person, way: Way }
+
+pub data Session {
+  twist: Twist,
+  opening: [Standing; 3],  // How each place stands before the events.
+  events: List<Event>,
+  days: [Day; 3],  // When each motion is put.
+  marks: List<Mark>,
+}
+
+fn Session.seat(self, place: Place) -> Text {
+  match place {
+    :island => "Ynys Môn"
+    :twin => @twist.of("Ynys Môn")
+    :north => "North"
+  }
+}
+
+fn Session.member(self, person: Person) -> Text {
+  match person {
+    :sion => "Siôn Rao"
+    :twin => @twist.of("Siôn Rao")
+  }
+}
+
+fn Session.division(self, motion: Motion) -> Text {
+  match motion {
+    :budget => "Môn Bill"
+    :twin => @twist.of("Môn Bill")
+    :ninth => "9"
+  }
+}
+
+// Returns false, and changes nothing, if the event couldn't happen.
+fn apply(edit seats: [Standing; 3], event: Event) -> Bool {
+  before = seats[Int(event.place)]
+  after: Standing = match event.change {
+    :create(some(person)) if before == :off_roll => :held(person)
+    :create(none) if before == :off_roll => :vacant
+    :vacate if before is :held(_) => :vacant
+    :fill(person) if before == :vacant => :held(person)
+    :merge(into) if before != :off_roll and into != event.place and seats[Int(into)] != :off_roll =>
+      :off_roll
+    else => return false
+  }
+
+  seats[Int(event.place)] = after
+  true
+}
+
+// Returns the roll after the events up to a day, and the positions of those that couldn't happen,
+// earliest first.
+pub fn replay(events: [Event], last_day: Int) -> ([Standing; 3], List<Int>) {
+  var seats: [Standing; 3] = [:off_roll; 3], impossible = List<Int>()
+  for day in 0..=last_day {
+    for at, event in events {
+      if event.day == day and not apply(edit seats, event) { impossible.push(at) }
+    }
+  }
+
+  (seats, impossible)
+}
+
+// Returns the opening as events, and then the others, which are in no order of date.
+pub fn Session.all_events(self) -> List<Event> {
+  opening = Place.all.filter_map(place => match @opening[Int(place)] {
+    :off_roll => none
+    :vacant => some(Event { place, change: :create(none), day: 1 })
+    :held(person) => some(Event { place, change: :create(person), day: 1 })
+  })
+
+  opening + @events
+}
+
+pub fn Session.possible_events(self) -> List<Event> {
+  var events = @all_events()
+  (_, impossible) = replay(events, 5)
+  for at in reverse impossible.sorted() { events.remove(at) }
+  events
+}
+
+// The columns are date, change, seat, holder and into.
+pub fn Session.history_row(self, event: Event) -> List<Text> {
+  date = dates[event.day]
+  seat = @seat(event.place)
+  match event.change {
+    :create(some(person)) => [date, "create", seat, @member(person), ""]
+    :create(none) => [date, "create", seat, "", ""]
+    :vacate => [date, "vacate", seat, "", ""]
+    :fill(person) => [date, "fill", seat, @member(person), ""]
+    :merge(into) => [date, "merge", seat, "", @seat(into)]
+  }
+}
+
+// The columns are division, date, seat, member and vote.
+pub fn Session.vote_rows(self) -> List<List<Text>> {
+  @marks.map(mark => [
+    @division(mark.motion),
+    dates[@days[Int(mark.motion)]],
+    @seat(mark.place),
+    @member(mark.person),
+    mark.way.name,
+  ])
+}
+
+fn Session.column(self, motion: Motion, place: Place, standing: Standing) -> Text {
+  match standing {
+    :off_roll => "off the roll"
+    :vacant => "vacant"
+    :held(person) => match Way.all.filter(way => @marks.has(Mark { motion, place, person, way })) {
+      [] => "absent"
+      [only] => only.name
+      else => "abstain"
+    }
+  }
+}
+
+fn Session.problem(self, at: Int, standing: Standing, lines: [Int]) -> Text? {
+  mark = @marks[at]
+  match standing {
+    :off_roll => "not counted: the seat wasn't on the roll"
+    :vacant => "not counted: the seat was vacant"
+    :held(person) if person != mark.person => "not counted: the seat was held by {@member(person)}"
+    :held(_) => {
+      first = try @marks[..at].find_where(other => Mark { ..other, way: mark.way } == mark)
+      if @marks[first].way == mark.way {
+        "not counted again: repeats line {lines[first]}"
+      } else {
+        "seat counted as abstaining: contradicts line {lines[first]}"
+      }
+    }
+  }
+}
+
+// `lines` has the line of each mark in the division lists.
+pub fn Session.report(self, lines: [Int]) -> Text {
+  var motions = List<Motion>()
+  for mark in @marks { motions.push_unique(mark.motion) }
+
+  var tallies: List<List<Text>> = [
+    ["Division", "Date", "Ayes", "Noes", "Abstentions", "Absences", "Vacancies", "Seats"],
+  ]
+
+  var anomalies: List<List<Text>> = [["Division", "Line", "Seat", "Member", "Vote", "Problem"]]
+  for motion in motions {
+    day = @days[Int(motion)]
+    (seats, _) = replay(@possible_events(), day)
+    columns = Place.all.map(place => @column(motion, place, seats[Int(place)]))
+    var row: List<Text> = [@division(motion), dates[day]]
+    for wanted in ["aye", "no", "abstain", "absent", "vacant"] {
+      row.push("{columns.count(column => column == wanted)}")
+    }
+
+    row.push("{seats.count(standing => standing != :off_roll)}")
+    tallies.push(row)
+
+    for at, mark in @marks {
+      if mark.motion == motion and @problem(at, seats[Int(mark.place)], lines) is some(problem) {
+        (seat, member) = (@seat(mark.place), @member(mark.person))
+        anomalies.push([@division(motion), "{lines[at]}", seat, member, mark.way.name, problem])
+      }
+    }
+  }
+
+  top = unicode.format_table(tallies, [
+    :left,
+    :left,
+    :right,
+    :right,
+    :right,
+    :right,
+    :right,
+    :right,
+  ])
+  bottom = unicode.format_table(anomalies, [:left, :right])
+  match anomalies.size - 1 {
+    0 => "{top}\nNo anomalies.\n"
+    1 => "{top}\n1 anomaly:\n{bottom}"
+    count => "{top}\n{count.with_commas()} anomalies:\n{bottom}"
+  }
+}
