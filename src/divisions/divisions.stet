@@ -24,6 +24,8 @@ const padding = ascii_set(" \t")  // This is what `trim_cells` removes.
 
 // Returns the divisions in the order of their first rows. A division's rows needn't be together.
 pub fn parse(text: Str) -> List<Division> fails InvalidList {
+  claim if succeeds { group_rows(text) returned result }
+
   group_rows(text) catch e {
     fail match e {
       csv.ParseError(problem) => InvalidList { message: "{problem}" }
