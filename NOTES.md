@@ -29,6 +29,8 @@
 - Divisions are printed in the order of their first rows, and a division's rows needn't be together.
 - A division's name is unique in its session, so one with two dates refuses the file. So does a
   blank cell in one of the five columns, or a vote other than `aye`, `no` or `abstain`.
+- A division's date may have `00:00:00` after it, as a spreadsheet writes it, but no other time and
+  no time zone.
 - A division dated before the history begins has an empty roll, so all its votes are anomalies. One
   dated after the last change uses the last roll.
 - The history needn't be in date order. Changes of one date apply in the order they're written.

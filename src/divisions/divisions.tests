@@ -64,6 +64,13 @@ test "a file without the columns is refused, even if it has no rows" {
   expect refusal("division,date,seat,vote\n") == "the header has no member column"
 }
 
+test "a date may have midnight after it, but no other time or zone that could move its day" {
+  expect parse(header + "1,2026-01-05 00:00:00,A,Ada,aye")[0].date == day("2026-01-05")
+  moment = each("2026-01-05 23:00:00", "2026-01-05T23:00:00-05:00", "2026-01-05T00:00:00+05:00")
+  expect refusal(header + "1,{moment},A,Ada,aye")
+    == "date: must be a date, such as 2026-01-02, on line 2"
+}
+
 test "a division with two dates is refused" {
   expect refusal(header + "1,2026-01-05,A,Ada,aye\n1,2026-01-06,B,Ben,no\n")
     == "line 3: division 1 is dated both 2026-01-05 and 2026-01-06"
