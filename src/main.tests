@@ -56,6 +56,32 @@ test "before the history begins, the roll is empty, and a name can't forge a lin
     """
 }
 
+test "a seat whose holder's cell looks blank is vacant, and not absent" {
+  Env.arguments = ["history", "divisions"]
+  Fs.files["history"] = concat([example_history, "2026-01-05,create,Isles,\u{a0},\n"])
+  Fs.files["divisions"] = concat([header, "1,2026-01-20,Harbour,Ben Okoro,aye\n"])
+  expect main() == 0
+  expect Stdout.out == """
+    Division  Date        Ayes  Noes  Abstentions  Absences  Vacancies  Seats
+    1         2026-01-20     1     0            0         3          1      5
+
+    No anomalies.
+
+    """
+}
+
+test "a seat or a division whose name looks blank refuses its file" {
+  Env.arguments = ["history", "divisions"]
+  (name, row, message) = each(
+    ("history", "2026-01-05,create,\u{a0},,\n", "line 9: the seat can't be blank"),
+    ("history", "2026-02-11,fill,Harbour,\u{200b},\n", "line 9: fill needs a holder"),
+    ("divisions", "\u{a0},2026-01-20,A,Ada,aye\n", "division: can't be blank, on line 15"),
+  )
+
+  Fs.files[name].extend(row)
+  expect main() == 1 and Stdout.out.is_empty() and Log.lines == ["tally: {name}: {message}"]
+}
+
 test "every anomaly of a long list is printed" {
   Env.arguments = ["history", "divisions"]
   var votes = "", rows = ""
