@@ -2,10 +2,11 @@
 pub module
 
 import glue
+import names { Name }
 import time
 
 // `holder` is none if the seat is vacant.
-pub data Seat { name: Text, holder: Text? }
+pub data Seat { name: Name, holder: Name? }
 
 // The seat history, which stays loaded in Go until this handle is dropped.
 pub foreign type Book

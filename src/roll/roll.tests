@@ -1,5 +1,6 @@
 // These tests call the real Go module, except where they set its next answer.
 import glue
+import names
 import sim
 
 const history = """
@@ -44,4 +45,22 @@ test "an answer that lists a seat twice is rejected" {
   again = each(held("North", "Ada"), held("North", "Cy"), Seat { name: "North", holder: none })
   Keeper.seats_on.answer_next([held("North", "Ada"), held("South", "Ben"), again])
   expect Roll.on(book, day("2026-01-05")) fails Rejected { date: day("2026-01-05") }
+}
+
+test "the keeper leaves a seat vacant just when its holder looks blank, for every character" {
+  set_time_limit(120s)
+  plane = each(0..=16)
+  var holders = List<Text>(), rows = "date,change,seat,holder,into\n"
+  for code in (plane << 16)..((plane + 1) << 16) {
+    char = Char.of(u32(code)) else continue
+    holder = "{char}"
+    rows += "2026-01-05,create,{code},\"{holder.replace("\"", "\"\"")}\",\n"
+    holders.push(holder)
+  }
+
+  seats = Book.load(rows).seats_on(day("2026-01-05"))
+  expect seats.size == holders.size
+  for at, holder in holders {
+    expect seats[at].holder == if names.looks_blank(holder) { none } else { some(holder) }
+  }
 }
