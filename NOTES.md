@@ -22,6 +22,7 @@
 ## Other rules
 - Seats, members and divisions are matched by their exact spelling, apart from spaces and tabs at
   either end. A vote under a misspelled name is an anomaly, and leaves the holder absent.
+- A cell is blank if it has only white space and invisible characters, such as a no-break space.
 - Lines end in LF or CR LF, and the two are the same inside a quoted name. Any other CR outside
   quotes refuses the file.
 - Two seats may have holders of the same name, since they may be different people.

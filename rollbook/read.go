@@ -7,6 +7,7 @@ import (
 	"slices"
 	"strings"
 	"time"
+	"unicode"
 )
 
 var columns = []string{"date", "change", "seat", "holder", "into"}
@@ -39,7 +40,7 @@ func Parse(text string) (*Book, error) {
 		}
 
 		line, _ := reader.FieldPos(0)
-		cell := func(column string) string { return trim(row[positions[column]]) }
+		cell := func(column string) string { return readCell(row[positions[column]]) }
 		date, err := time.Parse(time.DateOnly, cell("date"))
 		if err != nil {
 			return nil, fmt.Errorf("line %d: the date must be a real one, written as YYYY-MM-DD", line)
@@ -92,3 +93,17 @@ func findColumns(header []string) (map[string]int, error) {
 // trim removes just what the reader of division lists does, so that a name that's typed the same
 // way in both files matches.
 func trim(cell string) string { return strings.Trim(cell, " \t") }
+
+// readCell returns "" for a cell with nothing to see in it, such as a lone no-break space, which
+// would otherwise pass for the holder of a vacant seat.
+func readCell(cell string) string {
+	if !strings.ContainsFunc(cell, isVisible) {
+		return ""
+	}
+	return trim(cell)
+}
+
+func isVisible(char rune) bool {
+	return !unicode.In(char, unicode.White_Space, unicode.Cc, unicode.Cf,
+		unicode.Variation_Selector, unicode.Other_Default_Ignorable_Code_Point)
+}

@@ -3,6 +3,7 @@
 pub module
 
 import csv
+import names { Name }
 import time
 
 pub type Choice = aye | no | abstain
@@ -13,8 +14,6 @@ pub data Vote { line: Size, seat: Text, member: Text, choice: Choice }
 pub data Division { name: Text, date: time.Date, votes: List<Vote> }
 
 pub data InvalidList { message: Text }
-
-type Name = Text where not it.is_empty(), "can't be blank"
 
 data Row { division: Name, date: time.Date, seat: Name, member: Name, vote: Choice }
 

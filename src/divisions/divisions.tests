@@ -91,6 +91,8 @@ test "a row that can't be read is refused, with its line" {
     "1,2026-01-05,A, ,aye",
     "1,2026-01-05,,Ada,aye",
     ",2026-01-05,A,Ada,aye",
+    "1,2026-01-05,A,\u{a0} \u{200e},aye",
+    "1,2026-01-05,\"\n\",Ada,aye",
     "1,2026-01-05,A,Ada",
     "1,2026-01-05,A,Quill, Ada,aye",
     "1,2026-01-05,A,\"Ada,aye",
