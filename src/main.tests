@@ -82,6 +82,39 @@ test "a seat or a division whose name looks blank refuses its file" {
   expect main() == 1 and Stdout.out.is_empty() and Log.lines == ["tally: {name}: {message}"]
 }
 
+test "a difference between two names that can't be seen is spelled out" {
+  Env.arguments = ["history", "divisions"]
+  Fs.files["history"] = concat([example_history, "2026-01-05,create,Ynys Môn,Ada Rao\u{a0},\n"])
+  Fs.files["divisions"] = concat([
+    header,
+    "1,2026-01-20,Northgate,Ada Quill\u{200e},aye\n",
+    "1,2026-01-20,Ynys Mo\u{302}n,Ada Rao,aye\n",
+    "1\u{200e},2026-01-20,Ynys Môn,Ada Rao,no\n",
+  ])
+
+  expect main() == 0
+  expect Stdout.out == """
+    Division   Date        Ayes  Noes  Abstentions  Absences  Vacancies  Seats
+    1          2026-01-20     0     0            0         5          0      5
+    1<U+200E>  2026-01-20     0     0            0         5          0      5
+
+    3 anomalies:
+    Division   Line  Seat              Member             Vote  Problem
+    1             2  Northgate         Ada Quill<U+200E>  aye   not counted: the seat was held by Ada Quill
+    1             3  Ynys Mo<U+0302>n  Ada Rao            aye   not counted: the seat wasn't on the roll
+    1<U+200E>     4  Ynys Môn          Ada Rao            no    not counted: the seat was held by Ada Rao<U+00A0>
+
+    """
+}
+
+test "it's spelled out in a message too" {
+  Env.arguments = ["history", "divisions"]
+  Fs.files["history"] = concat([example_history, "2026-05-01,vacate,Harbour\u{200b},,\n"])
+  expect main() == 1
+  expect Log.lines
+    == ["tally: history: line 9: can't vacate Harbour<U+200B> on 2026-05-01: it isn't on the roll"]
+}
+
 test "every anomaly of a long list is printed" {
   Env.arguments = ["history", "divisions"]
   var votes = "", rows = ""
