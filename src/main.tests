@@ -1,6 +1,7 @@
 // These tests run main on a fake disk, with the real Go module.
 import sim
 import system { FakeDisk, FakeEnv, FakeLog, FakeStdout }
+import unicode
 import roll/keeper { Keeper, Seat }
 import ./model { Event, Session }
 import ./sheets { Layout }
@@ -181,6 +182,65 @@ test "the two files can't be swapped" {
   Env.arguments = ["divisions", "history"]
   expect main() == 1 and Stdout.out.is_empty()
   expect Log.lines == ["tally: divisions: the header has no change column"]
+}
+
+type Piece = char(Char) | odd(OddPiece)
+
+table OddPiece   | text: Str {
+  letter         | "o"
+  accent         | "\u{302}"
+  no_break_space | "\u{a0}"
+  direction_mark | "\u{200e}"
+  hangul_filler  | "\u{3164}"
+  tag            | "\u{e0041}"
+  tab            | "\t"
+  start_of_code  | "<U+"
+  end_of_code    | "0041>"
+}
+
+// Returns what a clerk can tell from the page, taking each code for its character.
+fn read_by_eye(page: Str) -> Text {
+  var seen = ""
+  for char in unicode.nfc(page).chars {
+    if unicode.is_default_ignorable(char) { continue }
+    seen.push_char(if unicode.is_printable(char) { char } else { ' ' })
+  }
+
+  parts = seen.split_text("<U+")
+  var text = copy parts[0]
+  for part in parts[1..] {
+    (digits, some(rest)) = part.cut('>') else panic("a code isn't closed")
+    code = digits.parse_digits(16) else panic("a code isn't hexadecimal")
+    text.push_char(Char.of(u32(code)) else panic("a code isn't a character"))
+    text += rest
+  }
+
+  text
+}
+
+test "every name's exact spelling can be read from the report" (pieces: List<Piece>) {
+  spelling = pieces
+    .map(piece => match piece {
+      :char(char) => "{char}"
+      :odd(odd) => "{odd.text}"
+    })
+    .join("")
+
+  cell = spelling.replace("\"", "\"\"")
+  Env.arguments = ["history", "divisions"]
+  Fs.files["history"] = concat([example_history, "2026-01-05,create,Isles,\"holder[{cell}]\",\n"])
+  Fs.files["divisions"] = concat([
+    header,
+    "\"division[{cell}]\",2026-01-20,\"seat[{cell}]\",Ada,aye\n",
+    "\"division[{cell}]\",2026-01-20,Isles,\"member[{cell}]\",aye\n",
+  ])
+
+  expect main() == 0
+  page = read_by_eye(Stdout.out.utf8() else panic("the report is text"))
+  name = spelling.replace("\r\n", "\n")
+  for (kind, times) in [("division", 3), ("seat", 1), ("member", 1), ("holder", 1)] {
+    expect page.count("{kind}[{name}]") == times
+  }
 }
 
 // Writes both files, and returns the line of each event and of each vote.
