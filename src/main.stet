@@ -4,6 +4,7 @@
 import cli
 import divisions
 import io
+import names
 import roll
 import system
 import roll/keeper { Book }
@@ -75,7 +76,8 @@ fn run(options: Options) {
 fn main() -> u8 {
   options = cli.read<Options>("tally") catch e { return cli.report(e) }
   run(options) catch failure {
-    return io.report(failure.cause.exit_code, "tally: {system.unquoted_line(failure.message)}")
+    message = names.spell_out(failure.message)
+    return io.report(failure.cause.exit_code, "tally: {system.unquoted_line(message)}")
   }
 
   0

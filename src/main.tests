@@ -51,8 +51,8 @@ test "before the history begins, the roll is empty, and a name can't forge a lin
     1         2026-01-04     0     0            0         0          0      0
 
     1 anomaly:
-    Division  Line  Seat     Member   Vote  Problem
-    1            2  Harbour  B\u{fffd}Okoro  aye   not counted: the seat wasn't on the roll
+    Division  Line  Seat     Member          Vote  Problem
+    1            2  Harbour  B<U+000A>Okoro  aye   not counted: the seat wasn't on the roll
 
     """
 }

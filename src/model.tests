@@ -30,6 +30,26 @@ fn Twist.of(self, name: Str) -> Text {
   }
 }
 
+// How the report writes the characters of a twist that can't be seen.
+const codes: [(Str, Str)] = [
+  ("\u{302}", "<U+0302>"),
+  ("\u{a0}", "<U+00A0>"),
+  ("\u{3000}", "<U+3000>"),
+  ("\u{c}", "<U+000C>"),
+  ("\n", "<U+000A>"),
+  ("\r", "<U+000D>"),
+  ("\u{feff}", "<U+FEFF>"),
+]
+
+fn printed(row: [Text]) -> List<Text> {
+  var cells = copy row
+  for edit cell in cells {
+    for (char, code) in codes { cell = cell.replace(char, code) }
+  }
+
+  cells
+}
+
 type Place = island | twin | north
 type Person = sion | twin
 type Motion = budget | twin | ninth
@@ -200,12 +220,13 @@ pub fn Session.report(self, lines: [Int]) -> Text {
     }
 
     row.push("{seats.count(standing => standing != :off_roll)}")
-    tallies.push(row)
+    tallies.push(printed(row))
 
     for at, mark in @marks {
       if mark.motion == motion and @problem(at, seats[Int(mark.place)], lines) is some(problem) {
         (seat, member) = (@seat(mark.place), @member(mark.person))
-        anomalies.push([@division(motion), "{lines[at]}", seat, member, mark.way.name, problem])
+        cells: List<Text> = [@division(motion), "{lines[at]}", seat, member, mark.way.name, problem]
+        anomalies.push(printed(cells))
       }
     }
   }

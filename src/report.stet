@@ -1,4 +1,5 @@
 // Lays out the official tally, and the anomalies below it.
+import names
 import unicode
 import tally/anomalies { Anomaly, Fault }
 import tally/session { Outcome }
@@ -13,7 +14,7 @@ pub fn format(outcomes: [Outcome]) -> Text {
 
 fn tally_table(outcomes: [Outcome]) -> Text {
   // The table that's returned has a row for each division, in order, below its heading.
-  claim any unicode.format_table(rows, _) returned table {
+  claim any lay_out(rows, _) returned table {
     result == table
       and rows.size == 1 + outcomes.size
       and every at, outcome in outcomes { rows[1 + at] == tally_row(outcome) }
@@ -24,7 +25,7 @@ fn tally_table(outcomes: [Outcome]) -> Text {
   ]
 
   for outcome in outcomes { rows.push(tally_row(outcome)) }
-  unicode.format_table(rows, [:left, :left, :right, :right, :right, :right, :right, :right])
+  lay_out(rows, [:left, :left, :right, :right, :right, :right, :right, :right])
 }
 
 fn tally_row(outcome: Outcome) -> List<Text> {
@@ -44,7 +45,7 @@ fn tally_row(outcome: Outcome) -> List<Text> {
 fn anomaly_table(outcomes: [Outcome]) -> Text {
   // Unless there are no anomalies, the text ends with a table of all their rows, below its heading.
   claim if outcomes.any(outcome => not outcome.anomalies.is_empty()) {
-    any unicode.format_table(rows, _) returned table {
+    any lay_out(rows, _) returned table {
       result.ends_with(table) and rows == [anomaly_heading] + outcomes.flat_map(anomaly_rows)
     }
   }
@@ -54,7 +55,7 @@ fn anomaly_table(outcomes: [Outcome]) -> Text {
 
   var rows: List<List<Text>> = [anomaly_heading]
   rows.append(outcomes.flat_map(anomaly_rows))
-  "{count.with_noun("anomaly", "anomalies")}:\n{unicode.format_table(rows, [:left, :right])}"
+  "{count.with_noun("anomaly", "anomalies")}:\n{lay_out(rows, [:left, :right])}"
 }
 
 fn anomaly_rows(outcome: Outcome) -> List<List<Text>> {
@@ -79,4 +80,8 @@ fn describe(fault: Fault) -> Text {
     :repeats(first) => "not counted again: repeats line {first.line}"
     :contradicts(first) => "seat counted as abstaining: contradicts line {first.line}"
   }
+}
+
+fn lay_out(rows: [List<Text>], alignments: [unicode.Align]) -> Text {
+  unicode.format_table(rows.map(row => row.map(cell => names.spell_out(cell))), alignments)
 }

@@ -19,3 +19,21 @@ fn is_invisible(char: Char) -> Bool {
     or unicode.is_default_ignorable(char)
     or unicode.category(char) is :control | :format
 }
+
+// Writes each character that a reader couldn't make out as a code, such as <U+00A0>, since names
+// are matched by their exact spelling. An accent that's typed apart from its letter looks no
+// different, so a text that isn't in its composed form is spelled out in ASCII.
+pub fn spell_out(text: Str) -> Text {
+  is_composed = unicode.nfc(text) == text
+  var spelled = ""
+  for char in text.replace("<U+", "<U+003C>U+").chars {
+    if char is ' '..='~'
+        or (is_composed and unicode.is_printable(char) and not is_invisible(char)) {
+      spelled.push_char(char)
+    } else {
+      spelled += "<U+{Int(char).hex(4).upper_ascii()}>"
+    }
+  }
+
+  spelled
+}
