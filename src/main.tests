@@ -243,6 +243,29 @@ test "every name's exact spelling can be read from the report" (pieces: List<Pie
   }
 }
 
+type NameSize = Int where 1 <= it <= 5000
+
+test "names of any size are printed whole, and the report only grows as the file does" (
+  sizes: [[NameSize; 3]; 4],
+) {
+  var rows = sizes.map(size => ["d".repeat(size[0]), "s".repeat(size[1]), "m".repeat(size[2])])
+  for number in 0..50 { rows.push(["{number}", "Nowhere", "Ada"]) }
+
+  file = header + rows.map(row => "{row[0]},2026-01-20,{row[1]},{row[2]},aye\n").join("")
+  Env.arguments = ["history", "divisions"]
+  Fs.files["divisions"] = copy file.bytes
+  expect main() == 0
+
+  // A division's name is in both tables, and each row may have some padding.
+  expect Stdout.out.size <= 2 * file.size + 1000 * rows.size
+  page = Stdout.out.utf8() else panic("the report is text")
+  printed = page.lines().map(line => line.words().list())
+  for at, row in rows {
+    expect printed.any(words => words.first_items(2) == [row[0], "2026-01-20"])
+    expect printed.any(words => words.first_items(4) == [row[0], "{at + 2}", row[1], row[2]])
+  }
+}
+
 // Writes both files, and returns the line of each event and of each vote.
 fn write_files(session: Session, events: [Event], layouts: [Layout; 2]) -> (List<Int>, List<Int>) {
   changes = events.map(event => session.history_row(event))
