@@ -24,6 +24,7 @@
   either end. A vote under a misspelled name is an anomaly, and leaves the holder absent.
 - In the report and in messages, a character that can't be seen is written as a code, such as
   `<U+00A0>`, even where it belongs in the name. So is an accent that's typed apart from its letter.
+- A name that's over 200 columns wide is printed whole, and puts just its own row out of line.
 - A cell is blank if it has only white space and invisible characters, such as a no-break space.
 - Lines end in LF or CR LF, and the two are the same inside a quoted name. Any other CR outside
   quotes refuses the file.

@@ -6,6 +6,10 @@ import tally/session { Outcome }
 
 const anomaly_heading: List<Text> = ["Division", "Line", "Seat", "Member", "Vote", "Problem"]
 
+// A wider cell pushes the rest of its own row along. Otherwise one name that had swallowed half the
+// file, by a stray quote, would be paid for in every row.
+const max_column_width = 200
+
 pub fn format(outcomes: [Outcome]) -> Text {
   claim result.starts_with(tally_table(outcomes)) and result.ends_with(anomaly_table(outcomes))
 
@@ -82,6 +86,30 @@ fn describe(fault: Fault) -> Text {
   }
 }
 
+// Columns past the end of `alignments` are aligned left.
 fn lay_out(rows: [List<Text>], alignments: [unicode.Align]) -> Text {
-  unicode.format_table(rows.map(row => row.map(cell => names.spell_out(cell))), alignments)
+  spelled = rows.map(row => row.map(cell => names.spell_out(cell)))
+  widths = List.filled_by(spelled[0].size, column => column_width(spelled, column))
+
+  var text = ""
+  for row in spelled {
+    cells = List.filled_by(row.size, column => match alignments.get(column) else :left {
+      :left => unicode.pad_end(row[column], widths[column])
+      :right => unicode.pad_start(row[column], widths[column])
+    })
+
+    text += "{cells.join("  ").trim_end()}\n"
+  }
+
+  text
+}
+
+fn column_width(rows: [List<Text>], column: Size) -> Int {
+  var widest = 0
+  for row in rows {
+    width = unicode.display_width(row[column])
+    if widest < width <= max_column_width { widest = width }
+  }
+
+  widest
 }
