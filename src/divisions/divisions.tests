@@ -103,3 +103,8 @@ test "a row that can't be read is refused, with its line" {
 
   expect refusal(header + row).contains("line 2")
 }
+
+test "a second byte-order mark doesn't hide a column that's there twice" {
+  text = "\u{feff}\u{feff}vote,division,date,seat,member,vote\nno,1,2026-01-05,A,Ada,aye\n"
+  expect refusal(text) == "the header has more than one vote column"
+}
