@@ -108,3 +108,29 @@ test "a second byte-order mark doesn't hide a column that's there twice" {
   text = "\u{feff}\u{feff}vote,division,date,seat,member,vote\nno,1,2026-01-05,A,Ada,aye\n"
   expect refusal(text) == "the header has more than one vote column"
 }
+
+table Noise       | text: Str {
+  byte_order_mark | "\u{feff}"
+  space           | " "
+  tab             | "\t"
+  no_break_space  | "\u{a0}"
+  line_break      | "\r\n"
+  quote           | "\""
+}
+
+fn choice_under(first: Str, last: Str) -> Choice? {
+  text = "{first},division,date,seat,member,{last}\nno,1,2026-01-05,A,Ada,aye\n"
+  found = parse(text) catch _ { return none }
+  found[0].votes[0].choice
+}
+
+test "however a heading is written, a file isn't read if there's a choice of columns" {
+  noises = Noise.all.map(noise => "{noise.text}") + [""]
+  heading = "{each(noises)}{each(noises)}{each(noises)}vote{each("", " ", "\"")}"
+
+  // Either the heading names the vote column, which is then there twice, or its column is ignored.
+  match choice_under(heading, "note") {
+    some(choice) => expect choice == :no and choice_under(heading, "vote") is none
+    none => expect choice_under(heading, "vote") is none | some(:aye)
+  }
+}
