@@ -47,7 +47,6 @@ fn group_rows(text: Str) -> List<Division> {
     result.sum(division => division.votes.size) == csv.LineReader.decode.calls.size
   }
 
-  check_header(text)
   var reader = csv.named_line_reader_with(csv.Options {
     header_rules: csv.HeaderRules { duplicate_names: :first },
     max_row_bytes: text.size + 1,
@@ -64,14 +63,18 @@ fn group_rows(text: Str) -> List<Division> {
     invariant session.by_name.values().sum(division => division.votes.size)
       == csv.LineReader.decode.calls.size
 
+    is_in_header = reader.names.is_empty()
     match reader.add_line(line) {
       :row => session.add(reader.decode<Row>(csv.RecordOptions { trim_cells: true }), reader.line)
       :need_input => {}
       :invalid(kind) => fail csv.ParseError { line: reader.error_line(), kind }
     }
+
+    if is_in_header and not reader.names.is_empty() { check_header(reader.names) }
   }
 
   if reader.end() is :invalid(kind) { fail csv.ParseError { line: reader.error_line(), kind } }
+  if reader.names.is_empty() { check_header([]) }
 
   session.by_name.values()
 }
@@ -122,11 +125,9 @@ fn Session.add(edit self, take row: Row, line: Size) {
 
 // Decoding only notices a missing column when there's a row, so an empty file would pass for a
 // session with no divisions. It also takes the first of two columns with one name.
-fn check_header(text: Str) {
-  var reader = csv.reader(text, ',')
-  _ = reader.next()
+fn check_header(headings: [Text]) {
   for column in csv.column_names<Row>() {
-    match reader.row.count(name => name.trim_chars(padding) == column) {
+    match headings.count(heading => heading.trim_chars(padding) == column) {
       0 => fail InvalidList { message: "the header has no {column} column" }
       1 => {}
       else => fail InvalidList { message: "the header has more than one {column} column" }
