@@ -7,7 +7,7 @@ import io
 import names
 import roll
 import system
-import roll/keeper { Book }
+import roll/keeper { Book, Keeper }
 import tally/session
 import ./report
 
@@ -29,6 +29,8 @@ table Cause       | exit_code: u8 {
 type Failure { cause: Cause, message: Text }
 
 fn read_text(file: cli.File) -> Text {
+  claim if succeeds { io.read_text returned result }
+
   io.read_text(file.path()) catch e {
     fail Failure { cause: :unreadable_file, message: e.unquoted() }
   }
@@ -47,6 +49,10 @@ claim before io.write_stdout(_) { roll.Roll.on never failed }
 claim never uses Stdout except [io.write_stdout, cli.read, cli.report]
 
 fn run(options: Options) {
+  // Each reader is given the whole of its own file.
+  claim before Keeper.load(given) { read_text(options.history) returned given }
+  claim before divisions.parse(given) { read_text(options.divisions) returned given }
+
   claim if succeeds {
     io.write_stdout.calls.size == 1 and io.write_stdout never failed
   }

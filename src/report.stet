@@ -12,6 +12,7 @@ const max_column_width = 200
 
 pub fn format(outcomes: [Outcome]) -> Text {
   claim result.starts_with(tally_table(outcomes)) and result.ends_with(anomaly_table(outcomes))
+  claim result.size == tally_table(outcomes).size + 1 + anomaly_table(outcomes).size
 
   "{tally_table(outcomes)}\n{anomaly_table(outcomes)}"
 }
