@@ -37,9 +37,23 @@ pub fn parse(text: Str) -> List<Division> fails InvalidList {
 fn group_rows(text: Str) -> List<Division> {
   // Every row ends up in a division of its own name and date, so none meets another day's roll.
   claim if succeeds {
-    every csv.LineReader.decode<Row>(_, _) returned row {
-      any division in result { holds(division, row) }
+    every csv.LineReader.decode<Row>(source, _) returned row {
+      any division in result { holds(division, row, source.line) }
     }
+  }
+
+  // No division is split in two, which would give each part a tally of its own.
+  claim if succeeds {
+    every later in 0..result.size {
+      every earlier in 0..later { result[earlier].name != result[later].name }
+    }
+  }
+
+  // No line is passed over, and nor is any row that's found.
+  claim if succeeds { csv.LineReader.add_line.calls.size == text.lines().size }
+  claim if succeeds {
+    csv.LineReader.add_line.calls.count(call => call.result is :row)
+      == csv.LineReader.decode.calls.size
   }
 
   // No vote is added or doubled.
@@ -55,9 +69,12 @@ fn group_rows(text: Str) -> List<Division> {
   // Dropping each line's ending turns a CR LF inside quotes into an LF. The Go module does that to
   // the history, and a name has to be read the same way in both files.
   var session = Session { by_name: Map() }
-  for line in text.lines() {
-    invariant every csv.LineReader.decode<Row>(_, _) returned row {
-      session.by_name.get(row.division) is some(division) and holds(division, row)
+  for at, line in text.lines() {
+    invariant csv.LineReader.add_line.calls.size == at
+    invariant csv.LineReader.add_line.calls.count(call => call.result is :row)
+      == csv.LineReader.decode.calls.size
+    invariant every csv.LineReader.decode<Row>(source, _) returned row {
+      session.by_name.get(row.division) is some(division) and holds(division, row, source.line)
     }
 
     invariant session.by_name.values().sum(division => division.votes.size)
@@ -83,9 +100,12 @@ spec fn vote_in(row: Row, line: Size) -> Vote {
   Vote { line, seat: row.seat, member: row.member, choice: row.vote }
 }
 
-spec fn holds(division: Division, row: Row) -> Bool {
+spec fn holds(division: Division, row: Row, line: Int) -> Bool {
   division.name == row.division and division.date == row.date and any vote in division.votes {
-    vote.seat == row.seat and vote.member == row.member and vote.choice == row.vote
+    vote.line == line
+      and vote.seat == row.seat
+      and vote.member == row.member
+      and vote.choice == row.vote
   }
 }
 
