@@ -49,7 +49,11 @@ fn group_rows(text: Str) -> List<Division> {
     }
   }
 
-  // No line is passed over, and nor is any row that's found.
+  // No line is altered or passed over, and each row that's found is decoded.
+  claim before csv.LineReader.add_line(_, given) {
+    text.lines().get(csv.LineReader.add_line.calls.size) is some(next) and given == next.bytes
+  }
+
   claim if succeeds { csv.LineReader.add_line.calls.size == text.lines().size }
   claim if succeeds {
     csv.LineReader.add_line.calls.count(call => call.result is :row)
