@@ -8,6 +8,17 @@
   member who is seated on a date may vote on it, and one who leaves on a date may not.
 - **Should one rejected roll answer stop the whole session's tally?** Here it does, and nothing is
   printed, so that a tally with a division missing can't be published by mistake.
+- **Are two names the same if they differ only in what can't be seen?** Here they aren't. A vote
+  under the other spelling is an anomaly, but a division that's spelled both ways gets two lines of
+  the tally, and a seat that's created both ways counts twice, with no anomaly for either. They could
+  be matched, or refuse the file. Letters that look alike, such as a Latin and a Cyrillic a, are the
+  same question, and the report doesn't mark those.
+- **May a cell have a line break in it?** Here it may, inside quotes. So two stray quotes, such as
+  ditto marks, make one cell of the rows between them. In a column that's ignored, those votes or
+  seat changes are lost with no anomaly. Refusing line breaks would stop that, and would also refuse
+  a note of two lines.
+- **Should a history's date be allowed `00:00:00` after it, as a division's is?** Here it refuses the
+  history, with its line.
 
 ## Rules that must always hold
 1. Each division is tallied against the roll in force on its own date.
@@ -33,8 +44,8 @@
 - Divisions are printed in the order of their first rows, and a division's rows needn't be together.
 - A division's name is unique in its session, so one with two dates refuses the file. So does a
   blank cell in one of the five columns, or a vote other than `aye`, `no` or `abstain`.
-- A division's date may have `00:00:00` after it, as a spreadsheet writes it, but no other time and
-  no time zone.
+- A division's date may have midnight after it, as in ` 00:00:00` or `T00:00:00.000`, but no other
+  time and no time zone.
 - A division dated before the history begins has an empty roll, so all its votes are anomalies. One
   dated after the last change uses the last roll.
 - The history needn't be in date order. Changes of one date apply in the order they're written.
