@@ -1,13 +1,6 @@
 # Notes
 
 ## Open questions
-- **Where does a member go who is recorded in two ways in one division?** The spec gives each seat
-  exactly one column, but doesn't say which. Here the seat counts as an abstention, so that it helps
-  neither side, and the clerks get an anomaly.
-- **Does a change apply to a division on the same day?** Neither file has times. Here it does: a
-  member who is seated on a date may vote on it, and one who leaves on a date may not.
-- **Should one rejected roll answer stop the whole session's tally?** Here it does, and nothing is
-  printed, so that a tally with a division missing can't be published by mistake.
 - **Are two names the same if they differ only in what can't be seen?** Here they aren't. A vote
   under the other spelling is an anomaly, but a division that's spelled both ways gets two lines of
   the tally, and a seat that's created both ways counts twice, with no anomaly for either. They could
@@ -22,7 +15,8 @@
 
 ## Rules that must always hold
 1. Each division is tallied against the roll in force on its own date.
-2. A roll that lists a seat more than once is rejected, and nothing is tallied from it.
+2. A roll that lists a seat more than once is rejected. That stops the whole session's tally, so
+   that one with a division missing can't be published.
 3. Every seat on the roll is counted in exactly one column, so the five columns sum to the roll's
    size.
 4. A vote for a seat that wasn't on the roll, or by someone who didn't hold the seat, is reported as
@@ -41,6 +35,7 @@
   quotes refuses the file.
 - Two seats may have holders of the same name, since they may be different people.
 - A holder's vote that's recorded twice in the same way counts once, and the repeat is an anomaly.
+- A holder who is recorded in two ways in one division abstains, and the clerks get an anomaly.
 - Divisions are printed in the order of their first rows, and a division's rows needn't be together.
 - A division's name is unique in its session, so one with two dates refuses the file. So does a
   blank cell in one of the five columns, or a vote other than `aye`, `no` or `abstain`.
@@ -48,6 +43,8 @@
   time and no time zone.
 - A division dated before the history begins has an empty roll, so all its votes are anomalies. One
   dated after the last change uses the last roll.
+- A change applies from the start of its date: a member who is seated on a date may vote on it, and
+  one who leaves on a date may not.
 - The history needn't be in date order. Changes of one date apply in the order they're written.
 - A change that couldn't have happened, such as filling a seat that's held, refuses the whole history.
 - A seat that was merged away may be created again under the same name.
