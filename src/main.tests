@@ -184,6 +184,66 @@ test "the two files can't be swapped" {
   expect Log.lines == ["tally: divisions: the header has no change column"]
 }
 
+const four_seats = """
+  date,change,seat,holder,into
+  2026-01-01,create,North,Ada,
+  2026-01-01,create,South,Ben,
+  2026-01-01,create,East,Cy,
+  2026-01-01,create,West,Dev,
+
+  """
+
+const tied_tally = """
+  Division  Date        Ayes  Noes  Abstentions  Absences  Vacancies  Seats
+  1         2026-01-20     2     2            0         0          0      4
+
+  No anomalies.
+
+  """
+
+fn run_on(history: Str, lists: Str) -> u8 {
+  Env.arguments = ["history", "divisions"]
+  Fs.files["history"] = copy history.bytes
+  Fs.files["divisions"] = copy lists.bytes
+  main()
+}
+
+const runs_over =
+  "a cell can't run over a line (a ditto mark may be the cause, or a CR with no LF after it)"
+
+test "ditto marks refuse the division lists" {
+  lists = """
+    division,date,seat,member,vote,teller
+    1,2026-01-20,North,Ada,aye,Marsh
+    1,2026-01-20,South,Ben,aye,"
+    1,2026-01-20,East,Cy,no,"
+    1,2026-01-20,West,Dev,no,Rao
+
+    """
+
+  expect run_on(four_seats, lists) == 1 and Stdout.out.is_empty()
+  expect Log.lines == ["tally: divisions: line 3: {runs_over}"]
+}
+
+test "ditto marks refuse the history" {
+  history = "date,change,seat,holder,into,source\r\n"
+    + "2026-01-01,create,North,Ada,,Writ\r\n"
+    + "2026-01-01,create,South,Ben,,\"\r\n"
+    + "2026-01-01,create,East,Cy,,\"\r\n"
+    + "2026-01-01,create,West,Dev,,Gazette\r\n"
+  expect run_on(history, header + "1,2026-01-20,North,Ada,aye\n") == 1 and Stdout.out.is_empty()
+  expect Log.lines == ["tally: history: line 3: {runs_over}"]
+}
+
+test "quoted cells within one line are read, even if they hold a ditto mark" {
+  lists = "division,date,seat,member,vote,teller\n"
+    + "1,2026-01-20,North,Ada,aye,\"Marsh, Elin\"\n"
+    + "1,2026-01-20,South,Ben,aye,\"\"\"\"\n"
+    + "1,2026-01-20,East,Cy,no,\"\"\"\"\n"
+    + "1,2026-01-20,\"West\",Dev,no,Rao\n"
+  expect run_on(four_seats, lists) == 0 and Stdout.out == tied_tally
+}
+
 type Piece = char(Char) | odd(OddPiece)
 
 table OddPiece   | text: Str {
