@@ -244,6 +244,59 @@ test "quoted cells within one line are read, even if they hold a ditto mark" {
   expect run_on(four_seats, lists) == 0 and Stdout.out == tied_tally
 }
 
+// What a clerk might type in a column that's ignored, and whether it's a CSV cell of one line.
+table Note     | text: Str         | is_whole: Bool {
+  blank        | ""                | true
+  quoted       | "\"Marsh, Elin\"" | true
+  quoted_ditto | "\"\"\"\""        | true
+  ditto        | "\""              | false
+  padded_ditto | " \""             | false
+  opening      | "\"Marsh,\"\""    | false
+  closing      | "Marsh\""         | false
+}
+
+test "whatever is noted beside the rows, a tally is only printed if every line counts" (
+  notes: [Note; 5],
+) {
+  lists = """
+    division,date,seat,member,vote
+    1,2026-01-20,North,Ada,aye
+    1,2026-01-20,South,Ben,aye
+    1,2026-01-20,East,Cy,no
+    1,2026-01-20,West,Dev,no
+    """
+
+  var files: List<Text> = [four_seats, lists], noted = ""
+  which = each(0, 1)
+  for at, line in files[which].lines() { noted += "{line},{notes[at].text}\n" }
+  files[which] = noted
+
+  exit_code = run_on(files[0], files[1])
+  if notes.all(note => note.is_whole) {
+    expect exit_code == 0 and Stdout.out == tied_tally
+  } else {
+    expect exit_code == 1 and Stdout.out.is_empty()
+  }
+}
+
+test "a line break in any cell refuses its file, at the line where the cell begins" (
+  layout: Layout,
+) {
+  name = each("history", "divisions")
+  text = copy Fs.files[name].utf8() else panic("the example is text")
+  var rows = text.lines().map(line => "{line},note".split(',').map(cell => "{cell}"))
+  row = Sim.below(rows.size)
+  edit cell = rows[row][Sim.below(6)]
+  cell.insert(Sim.below(cell.size + 1), each("\n", "\r\n", "\r"))
+
+  sheet = layout.write(rows[0], rows[1..])
+  line = if row == 0 { 1 } else { sheet.lines[row - 1] }
+  Env.arguments = ["history", "divisions"]
+  Fs.files[name] = copy sheet.text.bytes
+  expect main() == 1 and Stdout.out.is_empty()
+  expect Log.lines == ["tally: {name}: line {line}: {runs_over}"]
+}
+
 type Piece = char(Char) | odd(OddPiece)
 
 table OddPiece   | text: Str {

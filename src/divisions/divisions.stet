@@ -60,6 +60,13 @@ fn group_rows(text: Str) -> List<Division> {
       == csv.LineReader.decode.calls.size
   }
 
+  // No row takes in more than one line, whichever way its lines end.
+  claim if succeeds {
+    every csv.LineReader.add_line(source, line) returned _ {
+      not source.is_mid_row() and not line.has('\r')
+    }
+  }
+
   // No vote is added or doubled.
   claim if succeeds {
     result.sum(division => division.votes.size) == csv.LineReader.decode.calls.size
