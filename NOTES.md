@@ -6,10 +6,6 @@
   the tally, and a seat that's created both ways counts twice, with no anomaly for either. They could
   be matched, or refuse the file. Letters that look alike, such as a Latin and a Cyrillic a, are the
   same question, and the report doesn't mark those.
-- **May a cell have a line break in it?** Here it may, inside quotes. So two stray quotes, such as
-  ditto marks, make one cell of the rows between them. In a column that's ignored, those votes or
-  seat changes are lost with no anomaly. Refusing line breaks would stop that, and would also refuse
-  a note of two lines.
 - **Should a history's date be allowed `00:00:00` after it, as a division's is?** Here it refuses the
   history, with its line.
 
@@ -23,6 +19,8 @@
    an anomaly and never counted.
 5. A vacant seat is counted as vacant, never as absent.
 6. A holder's own vote is never lost, whatever anyone else recorded for that seat.
+7. When a tally is printed, every line below the header of either file, unless it's empty, was read
+   as one row of its own.
 
 ## Other rules
 - Seats, members and divisions are matched by their exact spelling, apart from spaces and tabs at
@@ -31,8 +29,9 @@
   `<U+00A0>`, even where it belongs in the name. So is an accent that's typed apart from its letter.
 - A name that's over 200 columns wide is printed whole, and puts just its own row out of line.
 - A cell is blank if it has only white space and invisible characters, such as a no-break space.
-- Lines end in LF or CR LF, and the two are the same inside a quoted name. Any other CR outside
-  quotes refuses the file.
+- Lines end in LF or CR LF. Any other CR, or a quote that's still open at the end of its line, is a
+  line break in a cell. In any column or in the header, it refuses the file with exit code 1, and the
+  message gives the line where the cell begins.
 - Two seats may have holders of the same name, since they may be different people.
 - A holder's vote that's recorded twice in the same way counts once, and the repeat is an anomaly.
 - A holder who is recorded in two ways in one division abstains, and the clerks get an anomaly.

@@ -13,13 +13,14 @@ import (
 var columns = []string{"date", "change", "seat", "holder", "into"}
 
 // Parse reads a history from CSV text. Its header names the columns date, change, seat, holder and
-// into, in any order, and any other columns are ignored.
+// into, in any order, and any other columns are ignored. A row is one line.
 func Parse(text string) (*Book, error) {
-	if err := checkLineEndings(text); err != nil {
+	text = strings.TrimPrefix(text, "\ufeff")
+	if err := checkLineBreaks(text); err != nil {
 		return nil, err
 	}
 
-	reader := csv.NewReader(strings.NewReader(strings.TrimPrefix(text, "\ufeff")))
+	reader := csv.NewReader(strings.NewReader(text))
 	header, err := reader.Read()
 	if err != nil && err != io.EOF {
 		return nil, err
@@ -56,21 +57,31 @@ func Parse(text string) (*Book, error) {
 	}
 }
 
-// checkLineEndings refuses a CR outside quotes that doesn't begin a CR LF, as the reader of
-// division lists does. encoding/csv would keep it as part of a name, or as a vacant seat's holder.
-func checkLineEndings(text string) error {
-	line, quoted := 1, false
-	for at, char := range text {
-		switch {
-		case char == '"':
-			quoted = !quoted
-		case char == '\n':
-			line++
-		case char == '\r' && !quoted && !strings.HasPrefix(text[at:], "\r\n"):
-			return fmt.Errorf("line %d: a CR isn't followed by an LF", line)
+// checkLineBreaks refuses a cell with a line break in it, as the reader of division lists does.
+// encoding/csv would make one cell of all the rows between two ditto marks, and would keep a lone
+// CR as part of a name.
+func checkLineBreaks(text string) error {
+	for at, line := range strings.Split(strings.ReplaceAll(text, "\r\n", "\n"), "\n") {
+		if endsInsideQuotes(line) || strings.Contains(line, "\r") {
+			return fmt.Errorf("line %d: a cell can't run over a line "+
+				"(a ditto mark may be the cause, or a CR with no LF after it)", at+1)
 		}
 	}
 	return nil
+}
+
+// endsInsideQuotes reports whether a cell of the line begins with a quote that isn't closed.
+func endsInsideQuotes(line string) bool {
+	for more := true; more; _, line, more = strings.Cut(line, ",") {
+		// A doubled quote closes the cell and opens it again.
+		for strings.HasPrefix(line, `"`) {
+			var closed bool
+			if _, line, closed = strings.Cut(line[1:], `"`); !closed {
+				return true
+			}
+		}
+	}
+	return false
 }
 
 func findColumns(header []string) (map[string]int, error) {

@@ -1,6 +1,8 @@
 package rollbook
 
 import (
+	"encoding/csv"
+	"errors"
 	"slices"
 	"testing"
 )
@@ -41,14 +43,13 @@ func TestAFileThatCannotBeReadIsRefused(t *testing.T) {
 }
 
 // The reader of division lists does just the same, and a name has to match in both.
-func TestANameLosesOnlyItsPaddingAndTheCROfALineBreak(t *testing.T) {
+func TestANameLosesOnlyItsPadding(t *testing.T) {
 	for cell, want := range map[string]string{
 		" \tA  b\t ":     "A  b",
 		"\" A \"":        "A",
 		"\u00a0A\u3000":  "\u00a0A\u3000",
 		"\vA\f":          "\vA\f",
-		"\"\nA\r\n\"":    "\nA\n",
-		"\"\rA\"\"\r\"":  "\rA\"\r",
+		`"""A"","""`:     `"A","`,
 		"#e\u0301\ufeff": "#e\u0301\ufeff",
 	} {
 		book, err := Parse(header +
@@ -63,13 +64,26 @@ func TestANameLosesOnlyItsPaddingAndTheCROfALineBreak(t *testing.T) {
 	}
 }
 
-// If the CR were kept, it would be the holder of a vacant seat, which would be counted as absent.
-func TestAStrayCRIsRefused(t *testing.T) {
-	opening := "date,change,seat,into,holder\n2026-01-02,create,\"A\r\nB\",,\r\n"
-	for _, ending := range []string{"\r\r\n", "\r \n", "\r"} {
+const runsOver = "a cell can't run over a line " +
+	"(a ditto mark may be the cause, or a CR with no LF after it)"
+
+// If a lone CR were kept, it would be the holder of a vacant seat, which would be counted as absent.
+func TestACellWithALineBreakIsRefused(t *testing.T) {
+	opening := "date,change,seat,into,holder\n\n2026-01-02,create,\"A,B\",,\r\n"
+	for _, ending := range []string{
+		"\r\r\n", "\r \n", "\r", "\"\nA\r\n\"", "\"\rA\"\"\r\"", "\"\n", "\"A\"\"\n\"", "\"",
+	} {
 		_, err := Parse(opening + "2026-01-02,create,C,," + ending)
-		if want := "line 4: a CR isn't followed by an LF"; err == nil || err.Error() != want {
+		if want := "line 4: " + runsOver; err == nil || err.Error() != want {
 			t.Errorf("for %q, got %v, want %s", ending, err, want)
+		}
+	}
+}
+
+func TestAQuoteThatOpensNoCellIsNotTakenForALineBreak(t *testing.T) {
+	for cell, want := range map[string]error{`O"Neil`: csv.ErrBareQuote, `"O"Neil"`: csv.ErrQuote} {
+		if _, err := Parse(header + "2026-01-02,create,A," + cell + ",\n"); !errors.Is(err, want) {
+			t.Errorf("for %q, got %v, want %v", cell, err, want)
 		}
 	}
 }

@@ -44,7 +44,7 @@ test "a division without anomalies says so" {
 
 test "before the history begins, the roll is empty, and a name can't forge a line" {
   Env.arguments = ["history", "divisions"]
-  Fs.files["divisions"] = concat([header, "1,2026-01-04,Harbour,\"B\nOkoro\",aye\n"])
+  Fs.files["divisions"] = concat([header, "1,2026-01-04,Harbour,B\u{2028}Okoro,aye\n"])
   expect main() == 0
   expect Stdout.out == """
     Division  Date        Ayes  Noes  Abstentions  Absences  Vacancies  Seats
@@ -52,7 +52,7 @@ test "before the history begins, the roll is empty, and a name can't forge a lin
 
     1 anomaly:
     Division  Line  Seat     Member          Vote  Problem
-    1            2  Harbour  B<U+000A>Okoro  aye   not counted: the seat wasn't on the roll
+    1            2  Harbour  B<U+2028>Okoro  aye   not counted: the seat wasn't on the roll
 
     """
 }
@@ -348,11 +348,15 @@ test "every name's exact spelling can be read from the report" (pieces: List<Pie
     "\"division[{cell}]\",2026-01-20,Isles,\"member[{cell}]\",aye\n",
   ])
 
+  if spelling.has('\n') or spelling.has('\r') {
+    expect main() == 1 and Log.lines == ["tally: history: line 9: {runs_over}"]
+    return
+  }
+
   expect main() == 0
   page = read_by_eye(Stdout.out.utf8() else panic("the report is text"))
-  name = spelling.replace("\r\n", "\n")
   for (kind, times) in [("division", 3), ("seat", 1), ("member", 1), ("holder", 1)] {
-    expect page.count("{kind}[{name}]") == times
+    expect page.count("{kind}[{spelling}]") == times
   }
 }
 

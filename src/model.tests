@@ -10,8 +10,8 @@ pub type Twist =
   | no_break_space
   | wide_space
   | form_feed
-  | line_break
-  | carriage_return
+  | line_separator
+  | next_line
   | byte_order_mark
   | punctuation
 
@@ -23,8 +23,8 @@ fn Twist.of(self, name: Str) -> Text {
     :no_break_space => "{name}\u{a0}"
     :wide_space => "\u{3000}{name}"
     :form_feed => "\u{c}{name}\u{c}"
-    :line_break => "\n{name}\n"
-    :carriage_return => "{name}\r"
+    :line_separator => "\u{2028}{name}\u{2028}"
+    :next_line => "{name}\u{85}"
     :byte_order_mark => "\u{feff}{name}"
     :punctuation => "#\"{name}\","
   }
@@ -36,8 +36,8 @@ const codes: [(Str, Str)] = [
   ("\u{a0}", "<U+00A0>"),
   ("\u{3000}", "<U+3000>"),
   ("\u{c}", "<U+000C>"),
-  ("\n", "<U+000A>"),
-  ("\r", "<U+000D>"),
+  ("\u{2028}", "<U+2028>"),
+  ("\u{85}", "<U+0085>"),
   ("\u{feff}", "<U+FEFF>"),
 ]
 

@@ -6,8 +6,8 @@ import tally/session { Outcome }
 
 const anomaly_heading: List<Text> = ["Division", "Line", "Seat", "Member", "Vote", "Problem"]
 
-// A wider cell pushes the rest of its own row along. Otherwise one name that had swallowed half the
-// file, by a stray quote, would be paid for in every row.
+// A wider cell pushes the rest of its own row along. Otherwise one very long name would be paid for
+// in every row.
 const max_column_width = 200
 
 pub fn format(outcomes: [Outcome]) -> Text {

@@ -21,6 +21,10 @@ Row is csv.Csv
 
 const padding = ascii_set(" \t")  // This is what `trim_cells` removes.
 
+// The Go module says the same of the history.
+const runs_over =
+  "a cell can't run over a line (a ditto mark may be the cause, or a CR with no LF after it)"
+
 // Returns the divisions in the order of their first rows. A division's rows needn't be together.
 pub fn parse(text: Str) -> List<Division> fails InvalidList {
   claim if succeeds { group_rows(text) returned result }
@@ -77,8 +81,6 @@ fn group_rows(text: Str) -> List<Division> {
     max_row_bytes: text.size + 1,
   })
 
-  // Dropping each line's ending turns a CR LF inside quotes into an LF. The Go module does that to
-  // the history, and a name has to be read the same way in both files.
   var session = Session { by_name: Map() }
   for at, line in text.lines() {
     invariant csv.LineReader.add_line.calls.size == at
@@ -92,7 +94,12 @@ fn group_rows(text: Str) -> List<Division> {
       == csv.LineReader.decode.calls.size
 
     is_in_header = reader.names.is_empty()
-    match reader.add_line(line) {
+    found = reader.add_line(line)
+    if reader.is_mid_row() or line.has('\r') {
+      fail InvalidList { message: "line {at + 1}: {runs_over}" }
+    }
+
+    match found {
       :row => session.add(reader.decode<Row>(csv.RecordOptions { trim_cells: true }), reader.line)
       :need_input => {}
       :invalid(kind) => fail csv.ParseError { line: reader.error_line(), kind }
@@ -101,7 +108,6 @@ fn group_rows(text: Str) -> List<Division> {
     if is_in_header and not reader.names.is_empty() { check_header(reader.names) }
   }
 
-  if reader.end() is :invalid(kind) { fail csv.ParseError { line: reader.error_line(), kind } }
   if reader.names.is_empty() { check_header([]) }
 
   session.by_name.values()

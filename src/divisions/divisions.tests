@@ -40,12 +40,18 @@ test "a spreadsheet's export is read, with its columns in any order" {
 
 expect parse(header).is_empty()
 
-test "a line break inside a name is read as LF, as it is in the history" {
+test "a line break inside a name is refused, as it is in the history" {
   rows = "1,2026-01-05,\"A{each("\n", "\r\n")}\r\nB\",Ada,aye\r\n1,2026-01-05,C,Cy,no"
-  expect parse(header + rows)[0].votes == [
-    Vote { line: 2, seat: "A\n\nB", member: "Ada", choice: :aye },
-    Vote { line: 5, seat: "C", member: "Cy", choice: :no },
-  ]
+  expect refusal(header + rows) == "line 2: {runs_over}"
+}
+
+test "a quote that opens no cell isn't taken for a line break" {
+  (cell, reason) = each(
+    ("O\"Neil", "an unquoted cell contains a quote, on line 2"),
+    ("\"O\"Neil\"", "there's text after a cell's closing quote, on line 2"),
+  )
+
+  expect refusal(header + "1,2026-01-05,A,{cell},aye\n1,2026-01-05,C,Cy,no\n").starts_with(reason)
 }
 
 test "other columns are ignored, even if they share a name or are very long" {

@@ -54,7 +54,13 @@ test "the keeper leaves a seat vacant just when its holder looks blank, for ever
   for code in (plane << 16)..((plane + 1) << 16) {
     char = Char.of(u32(code)) else continue
     holder = "{char}"
-    rows += "2026-01-05,create,{code},\"{holder.replace("\"", "\"\"")}\",\n"
+    row = "2026-01-05,create,{code},\"{holder.replace("\"", "\"\"")}\",\n"
+    if char is '\n' | '\r' {
+      expect Book.load(rows + row) fails glue.LibraryError { .. }
+      continue
+    }
+
+    rows += row
     holders.push(holder)
   }
 
