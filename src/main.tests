@@ -451,11 +451,20 @@ fn write_files(session: Session, events: [Event], layouts: [Layout; 2]) -> (List
 }
 
 test "a session prints what the model says, however its files are written" (
-  session: Session,
+  drawn: Session,
   layouts: [Layout; 2],
 ) {
+  // Each refusal is mended, so that every session ends in a tally.
+  var session = copy drawn, messages = List<Text>()
   (_, lines) = write_files(session, session.possible_events(), layouts)
-  expect main() == 0 and Log.lines.is_empty()
+  while session.refusal(lines) is some((exit_code, message)) {
+    messages.push(message)
+    expect main() == exit_code and Stdout.out.is_empty()
+    if exit_code == 1 { session.division_twist = :capitals } else { session.seat_twist = :capitals }
+    _ = write_files(session, session.possible_events(), layouts)
+  }
+
+  expect main() == 0 and Log.lines == messages
   expect Stdout.out.utf8() == session.report(lines)
 }
 
@@ -464,11 +473,13 @@ test "a history is refused at its earliest impossible change" (
   layouts: [Layout; 2],
 ) {
   events = session.all_events()
-  (lines, _) = write_files(session, events, layouts)
+  (lines, vote_lines) = write_files(session, events, layouts)
   (_, impossible) = model.replay(events, 5)
   if impossible.first() is some(at) {
     expect main() == 1 and Stdout.out.is_empty()
     expect Log.lines[0].starts_with("tally: history: line {lines[at]}: can't ")
+  } else if session.refusal(vote_lines) is some((exit_code, _)) {
+    expect main() == exit_code
   } else {
     expect main() == 0
   }

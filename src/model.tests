@@ -2,23 +2,27 @@
 // for them. It shares no code with the program, and never compares names by their text.
 import unicode
 
-// The second seat's name and the second member's are the first's with this one difference.
-pub type Twist =
-  | capitals
-  | two_spaces
-  | combining_accent
-  | no_break_space
-  | wide_space
-  | form_feed
-  | line_separator
-  | next_line
-  | byte_order_mark
-  | punctuation
+// A twin's name is the first one's with this one difference.
+pub table Twist    | looks_the_same: Bool {
+  capitals         | false
+  two_spaces       | true
+  no_space         | false
+  combining_accent | true
+  no_break_space   | true
+  wide_space       | true
+  form_feed        | true
+  line_separator   | true
+  next_line        | true
+  byte_order_mark  | true
+  cyrillic         | false
+  punctuation      | false
+}
 
 fn Twist.of(self, name: Str) -> Text {
   match self {
     :capitals => name.upper_ascii()
     :two_spaces => name.replace(" ", "  ")
+    :no_space => name.replace(" ", "")
     :combining_accent => name.replace("ô", "o\u{302}")
     :no_break_space => "{name}\u{a0}"
     :wide_space => "\u{3000}{name}"
@@ -26,6 +30,7 @@ fn Twist.of(self, name: Str) -> Text {
     :line_separator => "\u{2028}{name}\u{2028}"
     :next_line => "{name}\u{85}"
     :byte_order_mark => "\u{feff}{name}"
+    :cyrillic => name.replace("M", "\u{41c}").replace("a", "\u{430}")
     :punctuation => "#\"{name}\","
   }
 }
@@ -69,7 +74,9 @@ pub data Event { place: Place, change: Change, day: ChangeDay }
 data Mark { motion: Motion, place: Place, person: Person, way: Way }
 
 pub data Session {
-  twist: Twist,
+  seat_twist: Twist,
+  member_twist: Twist,
+  division_twist: Twist,
   opening: [Standing; 3],  // How each place stands before the events.
   events: List<Event>,
   days: [Day; 3],  // When each motion is put.
@@ -79,7 +86,7 @@ pub data Session {
 fn Session.seat(self, place: Place) -> Text {
   match place {
     :island => "Ynys Môn"
-    :twin => @twist.of("Ynys Môn")
+    :twin => @seat_twist.of("Ynys Môn")
     :north => "North"
   }
 }
@@ -87,14 +94,14 @@ fn Session.seat(self, place: Place) -> Text {
 fn Session.member(self, person: Person) -> Text {
   match person {
     :sion => "Siôn Rao"
-    :twin => @twist.of("Siôn Rao")
+    :twin => @member_twist.of("Siôn Rao")
   }
 }
 
 fn Session.division(self, motion: Motion) -> Text {
   match motion {
     :budget => "Môn Bill"
-    :twin => @twist.of("Môn Bill")
+    :twin => @division_twist.of("Môn Bill")
     :ninth => "9"
   }
 }
@@ -198,6 +205,39 @@ fn Session.problem(self, at: Int, standing: Standing, lines: [Int]) -> Text? {
       }
     }
   }
+}
+
+fn spellings(earlier: Str, later: Str) -> Text {
+  pair = printed([earlier, later])
+  "as \"{pair[0]}\" and as \"{pair[1]}\""
+}
+
+// Returns the exit code and the message, if two names that look the same stop the tally.
+pub fn Session.refusal(self, lines: [Int]) -> (u8, Text)? {
+  if @division_twist.looks_the_same
+      and @marks.find_where(mark => mark.motion == :budget) is some(budget)
+      and @marks.find_where(mark => mark.motion == :twin) is some(twin) {
+    (earlier, later) = (min(budget, twin), max(budget, twin))
+    both = spellings(@division(@marks[earlier].motion), @division(@marks[later].motion))
+    return (1, "tally: divisions: line {lines[later]}: a division is spelled in two ways, {both}")
+  }
+
+  events = @possible_events()
+  for mark in @marks {
+    day = @days[Int(mark.motion)]
+    ([island, twin, _], _) = replay(events, day)
+    if @seat_twist.looks_the_same and island != :off_roll and twin != :off_roll {
+      var created = List<Place>()
+      for event in events.sorted_by(event => event.day) {
+        if event.place != :north { created.push_unique(event.place) }
+      }
+
+      both = spellings(@seat(created[0]), @seat(created[1]))
+      return (4, "tally: the roll for {dates[day]} is rejected: it lists a seat twice, {both}")
+    }
+  }
+
+  none
 }
 
 // `lines` has the line of each mark in the division lists.

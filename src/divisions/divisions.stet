@@ -3,7 +3,7 @@
 pub module
 
 import csv
-import names { Name }
+import names { Name, appearance }
 import time
 
 pub type Choice = aye | no | abstain
@@ -28,6 +28,15 @@ const runs_over =
 // Returns the divisions in the order of their first rows. A division's rows needn't be together.
 pub fn parse(text: Str) -> List<Division> fails InvalidList {
   claim if succeeds { group_rows(text) returned result }
+
+  // No two divisions look the same.
+  claim if succeeds {
+    every later in 0..result.size {
+      every earlier in 0..later {
+        appearance(result[earlier].name) != appearance(result[later].name)
+      }
+    }
+  }
 
   group_rows(text) catch e {
     fail match e {

@@ -20,6 +20,16 @@ fn is_invisible(char: Char) -> Bool {
     or unicode.category(char) is :control | :format
 }
 
+// Two names look the same if they have the same appearance.
+pub fn appearance(name: Str) -> Text {
+  var seen = ""
+  for char in name.chars {
+    if char.is_space() or not is_invisible(char) { seen.push_char(char) }
+  }
+
+  unicode.nfc(unicode.words(seen).join(" "))
+}
+
 // Writes each character that a reader couldn't make out as a code, such as <U+00A0>, since names
 // are matched by their exact spelling. An accent that's typed apart from its letter looks no
 // different, so a text that isn't in its composed form is spelled out in ASCII.

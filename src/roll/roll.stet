@@ -1,6 +1,7 @@
 // Asks the keeper for the roll in force on a date.
 pub module
 
+import names { appearance }
 import tasks
 import time
 import ./keeper { Book, Keeper, Seat, has_distinct_names }
@@ -11,6 +12,11 @@ pub type Roll {
   positions: Map<Text, Size>,
 }
   claim has_distinct_names(@seats)
+  claim every later in 0..@seats.size {
+    every earlier in 0..later {
+      appearance(@seats[earlier].name) != appearance(@seats[later].name)
+    }
+  }
   claim every position, seat in @seats { @positions.get(seat.name) == position }
   claim every name, position in @positions {
     position < @seats.size and @seats[position].name == name
