@@ -1,11 +1,6 @@
 # Notes
 
 ## Open questions
-- **Are two names the same if they differ only in what can't be seen?** Here they aren't. A vote
-  under the other spelling is an anomaly, but a division that's spelled both ways gets two lines of
-  the tally, and a seat that's created both ways counts twice, with no anomaly for either. They could
-  be matched, or refuse the file. Letters that look alike, such as a Latin and a Cyrillic a, are the
-  same question, and the report doesn't mark those.
 - **Should a history's date be allowed `00:00:00` after it, as a division's is?** Here it refuses the
   history, with its line.
 
@@ -21,10 +16,16 @@
 6. A holder's own vote is never lost, whatever anyone else recorded for that seat.
 7. When a tally is printed, every line below the header of either file, unless it's empty, was read
    as one row of its own.
+8. No printed tally has two divisions whose names look the same, or comes from a roll with two seats
+   whose names look the same. README.md says which names do.
 
 ## Other rules
 - Seats, members and divisions are matched by their exact spelling, apart from spaces and tabs at
   either end. A vote under a misspelled name is an anomaly, and leaves the holder absent.
+- Two spellings of a division that look the same refuse the lists, whatever their dates. The message
+  gives both, and the first line of the later one. Any other mistake in the lists is reported first.
+- Two seats that look the same only matter on a division's date. The message gives that date and
+  both spellings.
 - In the report and in messages, a character that can't be seen is written as a code, such as
   `<U+00A0>`, even where it belongs in the name. So is an accent that's typed apart from its letter.
 - A name that's over 200 columns wide is printed whole, and puts just its own row out of line.
@@ -32,7 +33,7 @@
 - Lines end in LF or CR LF. Any other CR, or a quote that's still open at the end of its line, is a
   line break in a cell. In any column or in the header, it refuses the file with exit code 1, and the
   message gives the line where the cell begins.
-- Two seats may have holders of the same name, since they may be different people.
+- Two seats may have holders whose names are or look the same, since they may be different people.
 - A holder's vote that's recorded twice in the same way counts once, and the repeat is an anomaly.
 - A holder who is recorded in two ways in one division abstains, and the clerks get an anomaly.
 - Divisions are printed in the order of their first rows, and a division's rows needn't be together.

@@ -26,7 +26,14 @@ table Cause       | exit_code: u8 {
   rejected_roll   | 4
 }
 
-type Failure { cause: Cause, message: Text }
+type Failure { cause: Cause, message: Text, spellings: (Text, Text)? = none }
+
+// Each name is spelled out by itself, so that only the one with an accent typed apart is in codes.
+fn Failure.describe(self) -> Text {
+  message = names.spell_out(@message)
+  (earlier, later) = @spellings else return message
+  "{message}, as \"{names.spell_out(earlier)}\" and as \"{names.spell_out(later)}\""
+}
 
 fn read_text(file: cli.File) -> Text {
   claim if succeeds { io.read_text returned result }
@@ -64,13 +71,19 @@ fn run(options: Options) {
 
   text = read_text(options.divisions)
   lists = divisions.parse(text) catch e {
-    fail Failure { cause: :invalid_input, message: "{options.divisions}: {e.message}" }
+    fail Failure {
+      cause: :invalid_input,
+      message: "{options.divisions}: {e.message}",
+      spellings: e.spellings,
+    }
   }
 
   outcomes = session.outcomes(lists, book) catch e {
+    doubt = if e.spellings is none { ", or the roll module failed" } else { "" }
     fail Failure {
       cause: :rejected_roll,
-      message: "the roll for {e.date} is rejected: it lists a seat twice, or the roll module failed",
+      message: "the roll for {e.date} is rejected: it lists a seat twice{doubt}",
+      spellings: e.spellings,
     }
   }
 
@@ -82,8 +95,7 @@ fn run(options: Options) {
 fn main() -> u8 {
   options = cli.read<Options>("tally") catch e { return cli.report(e) }
   run(options) catch failure {
-    message = names.spell_out(failure.message)
-    return io.report(failure.cause.exit_code, "tally: {system.unquoted_line(message)}")
+    return io.report(failure.cause.exit_code, "tally: {system.unquoted_line(failure.describe())}")
   }
 
   0

@@ -90,20 +90,20 @@ test "a difference between two names that can't be seen is spelled out" {
     header,
     "1,2026-01-20,Northgate,Ada Quill\u{200e},aye\n",
     "1,2026-01-20,Ynys Mo\u{302}n,Ada Rao,aye\n",
-    "1\u{200e},2026-01-20,Ynys Môn,Ada Rao,no\n",
+    "2\u{200e},2026-01-20,Ynys Môn,Ada Rao,no\n",
   ])
 
   expect main() == 0
   expect Stdout.out == """
     Division   Date        Ayes  Noes  Abstentions  Absences  Vacancies  Seats
     1          2026-01-20     0     0            0         5          0      5
-    1<U+200E>  2026-01-20     0     0            0         5          0      5
+    2<U+200E>  2026-01-20     0     0            0         5          0      5
 
     3 anomalies:
     Division   Line  Seat              Member             Vote  Problem
     1             2  Northgate         Ada Quill<U+200E>  aye   not counted: the seat was held by Ada Quill
     1             3  Ynys Mo<U+0302>n  Ada Rao            aye   not counted: the seat wasn't on the roll
-    1<U+200E>     4  Ynys Môn          Ada Rao            no    not counted: the seat was held by Ada Rao<U+00A0>
+    2<U+200E>     4  Ynys Môn          Ada Rao            no    not counted: the seat was held by Ada Rao<U+00A0>
 
     """
 }

@@ -13,7 +13,8 @@ pub data Vote { line: Size, seat: Text, member: Text, choice: Choice }
 
 pub data Division { name: Text, date: time.Date, votes: List<Vote> }
 
-pub data InvalidList { message: Text }
+// `spellings` has the two names that look the same, if that's what is wrong.
+pub data InvalidList { message: Text, spellings: (Text, Text)? = none }
 
 data Row { division: Name, date: time.Date, seat: Name, member: Name, vote: Choice }
 
@@ -38,13 +39,22 @@ pub fn parse(text: Str) -> List<Division> fails InvalidList {
     }
   }
 
-  group_rows(text) catch e {
+  session = group_rows(text) catch e {
     fail match e {
       csv.ParseError(problem) => InvalidList { message: "{problem}" }
       csv.RecordError(problem) => InvalidList { message: "{problem}" }
       InvalidList(problem) => problem
     }
   }
+
+  if names.find_lookalikes(session.map(division => division.name[..])) is some((earlier, later)) {
+    fail InvalidList {
+      message: "line {session[later].votes[0].line}: a division is spelled in two ways",
+      spellings: (session[earlier].name, session[later].name),
+    }
+  }
+
+  session
 }
 
 fn group_rows(text: Str) -> List<Division> {

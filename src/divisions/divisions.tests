@@ -89,6 +89,22 @@ test "a second date is refused, whether it's earlier or later, and wherever its 
     == "line 4: division 1 is dated both 2026-06-15 and {other}"
 }
 
+test "names that look the same are refused at the later one's first line, whatever their dates" {
+  date = each("2026-01-05", "2025-01-05")
+  rows = """
+    A  B,2026-01-05,A,Ada,aye
+    C,2026-01-05,A,Ada,aye
+    A B,{date},A,Ada,aye
+    A  B,2026-01-05,B,Ben,no
+    A B,{date},B,Ben,no
+    """
+
+  expect parse(header + rows) fails InvalidList {
+    message: "line 4: a division is spelled in two ways",
+    spellings: ("A  B", "A B"),
+  }
+}
+
 test "a row that can't be read is refused, with its line" {
   row = each(
     "1,2026-02-30,A,Ada,aye",

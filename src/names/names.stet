@@ -30,6 +30,28 @@ pub fn appearance(name: Str) -> Text {
   unicode.nfc(unicode.words(seen).join(" "))
 }
 
+// Returns the positions of the first two names that look the same, the earlier one first.
+pub fn find_lookalikes(names: [Str]) -> (Size, Size)? {
+  claim if result is some((earlier, later)) {
+    earlier < later < names.size and appearance(names[earlier]) == appearance(names[later])
+  } else {
+    every later in 0..names.size {
+      every earlier in 0..later { appearance(names[earlier]) != appearance(names[later]) }
+    }
+  }
+
+  var positions = Map<Text, Size>()
+  for at, name in names {
+    invariant every done in 0..at { positions.get(appearance(names[done])) == done }
+    invariant every seen, done in positions { done < at and appearance(names[done]) == seen }
+
+    first = positions.get_or_insert(appearance(name), at)
+    if first != at { return (first, at) }
+  }
+
+  none
+}
+
 // Writes each character that a reader couldn't make out as a code, such as <U+00A0>, since names
 // are matched by their exact spelling. An accent that's typed apart from its letter looks no
 // different, so a text that isn't in its composed form is spelled out in ASCII.

@@ -22,8 +22,9 @@ pub type Roll {
     position < @seats.size and @seats[position].name == name
   }
 
-// The keeper's answer listed a seat twice, or the keeper broke down while answering.
-pub data Rejected { date: time.Date }
+// `spellings` has two seats of the keeper's answer that look the same. It's none if the answer
+// repeated a name exactly, or the keeper broke down while answering.
+pub data Rejected { date: time.Date, spellings: (Text, Text)? = none }
 
 pub fn Roll.on(book: Book, date: time.Date) -> Roll fails Rejected {
   // A roll is just what the keeper answered for that date.
@@ -32,15 +33,28 @@ pub fn Roll.on(book: Book, date: time.Date) -> Roll fails Rejected {
   }
 
   // An answer that breaks the port's guarded claim is a panic, which this turns into a failure.
-  tasks.isolated(() => Roll.new(date, book.seats_on(date))) catch stop {
+  tasks.isolated(() => Roll.new(date, book.seats_on(date))) catch tasks.StopReport(stop) {
     if stop.reason is not :panic { panic("asking for a roll was stopped: {stop.reason}") }
     fail Rejected { date }
   }
 }
 
-fn Roll.new(date: time.Date, seats: [Seat]) -> Roll {
+fn Roll.new(date: time.Date, seats: [Seat]) -> Roll fails Rejected {
   proved require has_distinct_names(seats)
-  claim result.date == date and result.seats == seats
+  claim if succeeds { result.date == date and result.seats == seats }
+
+  // It's refused only if two of its seats do look the same.
+  claim if fails {
+    any later in 0..seats.size {
+      any earlier in 0..later {
+        appearance(seats[earlier].name) == appearance(seats[later].name)
+      }
+    }
+  }
+
+  if names.find_lookalikes(seats.map(seat => seat.name[..])) is some((earlier, later)) {
+    fail Rejected { date, spellings: (seats[earlier].name, seats[later].name) }
+  }
 
   var positions = Map<Text, Size>()
   for position, seat in seats { positions[seat.name] = position }

@@ -44,7 +44,21 @@ test "an answer that lists a seat twice is rejected" {
   sim.allow_panics(1)
   again = each(held("North", "Ada"), held("North", "Cy"), Seat { name: "North", holder: none })
   Keeper.seats_on.answer_next([held("North", "Ada"), held("South", "Ben"), again])
-  expect Roll.on(book, day("2026-01-05")) fails Rejected { date: day("2026-01-05") }
+  expect Roll.on(book, day("2026-01-05")) fails Rejected {
+    date: day("2026-01-05"),
+    spellings: none,
+  }
+}
+
+test "a roll is rejected just while two of its seats look the same, whoever holds them" {
+  book = Book.load(history + "\n2026-03-15,create,South\u{a0},,\n2026-01-05,create,East,Ben\u{a0},")
+  expect Roll.on(book, day("2026-03-14")).seats.size == 3
+  expect Roll.on(book, day("2026-03-15")) fails Rejected {
+    date: day("2026-03-15"),
+    spellings: ("South", "South\u{a0}"),
+  }
+
+  expect Roll.on(book, day("2026-04-01")).seats.size == 3
 }
 
 test "the keeper leaves a seat vacant just when its holder looks blank, for every character" {
