@@ -353,6 +353,46 @@ test "only the divisions' rolls matter, and a vote is matched by its exact spell
     """
 }
 
+test "a history's date may have midnight after it, which doesn't reorder its changes" {
+  history = """
+    date,change,seat,holder,into
+    2026-01-01 00:00:00,create,North,Ada,
+    2026-01-01,create,South,Ben,
+    2026-01-20T00:00:00.000,vacate,South,,
+    2026-01-20,fill,South,Cy,
+
+    """
+
+  votes = """
+    1,2026-01-19 00:00:00,South,Ben,no
+    2,2026-01-20 00:00:00,North,Ada,aye
+    2,2026-01-20,South,Cy,aye
+
+    """
+
+  expect run_on(history, header + votes) == 0
+  expect Stdout.out == """
+    Division  Date        Ayes  Noes  Abstentions  Absences  Vacancies  Seats
+    1         2026-01-19     0     1            0         1          0      2
+    2         2026-01-20     2     0            0         0          0      2
+
+    No anomalies.
+
+    """
+}
+
+test "any other time refuses the history, with its line" {
+  history = """
+    date,change,seat,holder,into
+    2026-01-01 00:00:00,create,North,Ada,
+    2026-01-20 14:30:00,vacate,North,,
+
+    """
+
+  expect run_on(history, header + "1,2026-01-20,North,Ada,aye\n") == 1 and Stdout.out.is_empty()
+  expect Log.lines == ["tally: history: line 3: the date must be a real one, written as YYYY-MM-DD"]
+}
+
 type Piece = char(Char) | odd(OddPiece)
 
 table OddPiece   | text: Str {
