@@ -1,8 +1,10 @@
 # Notes
 
 ## Open questions
-- **Should a history's date be allowed `00:00:00` after it, as a division's is?** Here it refuses the
-  history, with its line.
+- **Should a time zone straight after a division's date, as in `2026-01-20Z` or `2026-01-20+05:00`,
+  refuse the lists?** They accept it and ignore the zone, though these notes used to say otherwise.
+  The two files are meant to take the same dates, a zone has to refuse the history, and other answers
+  are to stay, which can't all hold. Here the history refuses it and the lists still accept it.
 
 ## Rules that must always hold
 1. Each division is tallied against the roll in force on its own date.

@@ -193,6 +193,15 @@ const four_seats = """
 
   """
 
+const tied_votes = """
+  division,date,seat,member,vote
+  1,2026-01-20,North,Ada,aye
+  1,2026-01-20,South,Ben,aye
+  1,2026-01-20,East,Cy,no
+  1,2026-01-20,West,Dev,no
+
+  """
+
 const tied_tally = """
   Division  Date        Ayes  Noes  Abstentions  Absences  Vacancies  Seats
   1         2026-01-20     2     2            0         0          0      4
@@ -258,15 +267,7 @@ table Note     | text: Str         | is_whole: Bool {
 test "whatever is noted beside the rows, a tally is only printed if every line counts" (
   notes: [Note; 5],
 ) {
-  lists = """
-    division,date,seat,member,vote
-    1,2026-01-20,North,Ada,aye
-    1,2026-01-20,South,Ben,aye
-    1,2026-01-20,East,Cy,no
-    1,2026-01-20,West,Dev,no
-    """
-
-  var files: List<Text> = [four_seats, lists], noted = ""
+  var files: List<Text> = [four_seats, tied_votes], noted = ""
   which = each(0, 1)
   for at, line in files[which].lines() { noted += "{line},{notes[at].text}\n" }
   files[which] = noted
@@ -391,6 +392,35 @@ test "any other time refuses the history, with its line" {
 
   expect run_on(history, header + "1,2026-01-20,North,Ada,aye\n") == 1 and Stdout.out.is_empty()
   expect Log.lines == ["tally: history: line 3: the date must be a real one, written as YYYY-MM-DD"]
+}
+
+fn expect_both_files_to_agree_on(date: Str) {
+  cell = "\"{date}\""
+  exit_code = run_on(four_seats, tied_votes.replace("2026-01-20", cell))
+  expect run_on(four_seats.replace("2026-01-01", cell), tied_votes) == exit_code
+  expect Stdout.out == if exit_code == 0 { tied_tally.repeat(2) } else { "" }
+}
+
+test "a history's date may be written in just the ways that a division's may" {
+  clock = each("00:00:00", "00:00", "0:00:00", "00:00:01", "24:00:00")
+  fraction = each("", ".", ".0", ".000000000000", ".0000000001", ",0", "0")
+  zone = each("", "Z", "+00:00")
+  expect_both_files_to_agree_on("2026-01-20{each(" ", "T", "t", "  ", "")}{clock}{fraction}{zone}")
+}
+
+test "both files agree on a date that's cut short, padded or not a real one" {
+  date = each("2026-01-20", "2026-02-30", "2026-1-20", "2026/01/20", "+2026-01-20", "")
+  full = "{each("", " \t", "\u{a0}")}{date}T00:00:00.0 "
+  expect_both_files_to_agree_on(full.first_bytes(each(0..=full.size)))
+}
+
+// NOTES.md has the open question about this.
+test "a time zone straight after a date refuses the history, though the lists ignore it" {
+  zone = each("Z", "+00:00", "-05:00")
+  expect run_on(four_seats.replace("01-01", "01-01{zone}"), tied_votes) == 1
+  expect Log.lines[0].starts_with("tally: history: line 2: ")
+  expect run_on(four_seats, tied_votes.replace("01-20", "01-20{zone}")) == 0
+  expect Stdout.out == tied_tally
 }
 
 type Piece = char(Char) | odd(OddPiece)
