@@ -41,8 +41,9 @@
 - Divisions are printed in the order of their first rows, and a division's rows needn't be together.
 - A division's name is unique in its session, so one with two dates refuses the file. So does a
   blank cell in one of the five columns, or a vote other than `aye`, `no` or `abstain`.
-- A division's date may have midnight after it, as in ` 00:00:00` or `T00:00:00.000`, but no other
-  time and no time zone.
+- In either file, a date may have midnight after it, as in ` 00:00:00` or `T00:00:00.000`, which adds
+  nothing to it. Any other time refuses the file, with its line. So does a time zone, apart from the
+  case in the open question.
 - A division dated before the history begins has an empty roll, so all its votes are anomalies. One
   dated after the last change uses the last roll.
 - A change applies from the start of its date: a member who is seated on a date may vote on it, and

@@ -4,6 +4,7 @@ import (
 	"encoding/csv"
 	"fmt"
 	"io"
+	"regexp"
 	"slices"
 	"strings"
 	"time"
@@ -11,6 +12,10 @@ import (
 )
 
 var columns = []string{"date", "change", "seat", "holder", "into"}
+
+// midnight is what a spreadsheet may write after a date, in the forms that the reader of division
+// lists accepts.
+var midnight = regexp.MustCompile(`[ T]00:00:00(\.0*)?$`)
 
 // Parse reads a history from CSV text. Its header names the columns date, change, seat, holder and
 // into, in any order, and any other columns are ignored. A row is one line.
@@ -42,7 +47,7 @@ func Parse(text string) (*Book, error) {
 
 		line, _ := reader.FieldPos(0)
 		cell := func(column string) string { return readCell(row[positions[column]]) }
-		date, err := time.Parse(time.DateOnly, cell("date"))
+		date, err := time.Parse(time.DateOnly, midnight.ReplaceAllString(cell("date"), ""))
 		if err != nil {
 			return nil, fmt.Errorf("line %d: the date must be a real one, written as YYYY-MM-DD", line)
 		}
