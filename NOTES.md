@@ -1,10 +1,10 @@
 # Notes
 
 ## Open questions
-- **Should a time zone straight after a division's date, as in `2026-01-20Z` or `2026-01-20+05:00`,
-  refuse the lists?** They accept it and ignore the zone, though these notes used to say otherwise.
-  The two files are meant to take the same dates, a zone has to refuse the history, and other answers
-  are to stay, which can't all hold. Here the history refuses it and the lists still accept it.
+- **When a holder's first vote is struck, should the vote that takes its place be printed?** It was
+  an anomaly, and has no ruling of its own, and "no anomaly leaves the report without one". But it
+  now counts, and the ticket's second case has it in neither table. Here the strike is taken as the
+  ruling that resolves it, so it isn't printed.
 
 ## Rules that must always hold
 1. Each division is tallied against the roll in force on its own date.
@@ -12,14 +12,20 @@
    that one with a division missing can't be published.
 3. Every seat on the roll is counted in exactly one column, so the five columns sum to the roll's
    size.
-4. A vote for a seat that wasn't on the roll, or by someone who didn't hold the seat, is reported as
-   an anomaly and never counted.
+4. A vote for a seat that wasn't on the roll, or by someone who didn't hold the seat, is reported
+   and never counted. That goes by the vote as amended, and it's reported among the anomalies or
+   among the rulings.
 5. A vacant seat is counted as vacant, never as absent.
-6. A holder's own vote is never lost, whatever anyone else recorded for that seat.
-7. When a tally is printed, every line below the header of either file, unless it's empty, was read
+6. A holder's own vote is never lost, whatever anyone else recorded for that seat. The clerks may
+   strike some of a holder's own votes in a division, but never all.
+7. When a tally is printed, every line below the header of each file, unless it's empty, was read
    as one row of its own.
 8. No printed tally has two divisions whose names look the same, or comes from a roll with two seats
    whose names look the same. README.md says which names do.
+9. No ruling changes the column of a holder whom the tellers recorded in just one way, or makes
+   anyone absent.
+10. Every ruling is printed exactly once. No anomaly leaves the report without a ruling on it, or a
+    strike on each of its holder's earlier votes.
 
 ## Other rules
 - Seats, members and divisions are matched by their exact spelling, apart from spaces and tabs at
@@ -41,9 +47,9 @@
 - Divisions are printed in the order of their first rows, and a division's rows needn't be together.
 - A division's name is unique in its session, so one with two dates refuses the file. So does a
   blank cell in one of the five columns, or a vote other than `aye`, `no` or `abstain`.
-- In either file, a date may have midnight after it, as in ` 00:00:00` or `T00:00:00.000`, which adds
-  nothing to it. Any other time refuses the file, with its line. So does a time zone, apart from the
-  case in the open question.
+- In the lists and the history, a date may have midnight after it, as in ` 00:00:00` or
+  `T00:00:00.000`, which adds nothing to it. Any other time refuses the file, with its line. So does
+  a time zone, even straight after the date, as in `2026-01-20Z`.
 - A division dated before the history begins has an empty roll, so all its votes are anomalies. One
   dated after the last change uses the last roll.
 - A change applies from the start of its date: a member who is seated on a date may vote on it, and
@@ -51,5 +57,12 @@
 - The history needn't be in date order. Changes of one date apply in the order they're written.
 - A change that couldn't have happened, such as filling a seat that's held, refuses the whole history.
 - A seat that was merged away may be created again under the same name.
-- Columns may be in any order, and any others are ignored. One of the five that's there twice refuses
-  the file.
+- Columns may be in any order, and any others are ignored. One of a file's own columns that's there
+  twice refuses the file.
+- The rulings aren't opened until the other two files and every division's roll have been accepted,
+  so a mistake in those is reported even before a rulings file that can't be read.
+- If several rulings are at fault, one is reported. It's the first that is malformed, names no vote
+  or is a second ruling on its line. Failing that, it's in the first division that has one at fault.
+- A holder is the holder of one seat, so a namesake's vote for another seat has no bearing on what
+  may be struck or amended.
+- An upheld vote still counts as it did, so a holder's later votes can repeat or contradict it.
