@@ -414,13 +414,13 @@ test "both files agree on a date that's cut short, padded or not a real one" {
   expect_both_files_to_agree_on(full.first_bytes(each(0..=full.size)))
 }
 
-// NOTES.md has the open question about this.
-test "a time zone straight after a date refuses the history, though the lists ignore it" {
+test "a time zone straight after a date refuses either file, with its line" {
   zone = each("Z", "+00:00", "-05:00")
   expect run_on(four_seats.replace("01-01", "01-01{zone}"), tied_votes) == 1
   expect Log.lines[0].starts_with("tally: history: line 2: ")
-  expect run_on(four_seats, tied_votes.replace("01-20", "01-20{zone}")) == 0
-  expect Stdout.out == tied_tally
+  expect run_on(four_seats, tied_votes.replace("01-20,South", "01-20{zone},South")) == 1
+  expect Log.lines[1] == "tally: divisions: date: must be a date, such as 2026-01-02, on line 3"
+  expect Stdout.out.is_empty()
 }
 
 type Piece = char(Char) | odd(OddPiece)

@@ -16,9 +16,33 @@ pub data Division { name: Text, date: time.Date, votes: List<Vote> }
 // `spellings` has the two names that look the same, if that's what is wrong.
 pub data InvalidList { message: Text, spellings: (Text, Text)? = none }
 
-data Row { division: Name, date: time.Date, seat: Name, member: Name, vote: Choice }
+data Row { division: Name, date: DateCell, seat: Name, member: Name, vote: Choice }
 
 Row is csv.Csv
+
+// The CSV library would read a time.Date with a zone after it, and ignore the zone.
+data DateCell { value: time.Date }
+
+DateCell is Shown {
+  fn text(self) -> Text { "{@value}" }
+}
+
+DateCell is FromText {
+  misfit = "must be a date, such as 2026-01-02"
+
+  fn read(text: Str) -> DateCell? {
+    date = text.first_bytes(10)
+    rest = text[date.size..]
+    if not rest.is_empty() and not is_midnight(rest) { return none }
+    DateCell { value: try time.Date.parse(date) }
+  }
+}
+
+// The Go module has the same rule for what may follow a date in the history.
+fn is_midnight(text: Str) -> Bool {
+  (clock, fraction) = text.cut('.')
+  (clock == " 00:00:00" or clock == "T00:00:00") and (fraction else "").bytes.all(b => b == '0')
+}
 
 const padding = ascii_set(" \t")  // This is what `trim_cells` removes.
 
@@ -137,7 +161,7 @@ spec fn vote_in(row: Row, line: Size) -> Vote {
 }
 
 spec fn holds(division: Division, row: Row, line: Int) -> Bool {
-  division.name == row.division and division.date == row.date and any vote in division.votes {
+  division.name == row.division and division.date == row.date.value and any vote in division.votes {
     vote.line == line
       and vote.seat == row.seat
       and vote.member == row.member
@@ -155,10 +179,10 @@ spec fn Session.votes_of(self, name: Text) -> [Vote] {
 
 fn Session.add(edit self, take row: Row, line: Size) {
   claim fails
-    == ((old @by_name).get(old row.division) is some(known) and known.date != old row.date)
+    == ((old @by_name).get(old row.division) is some(known) and known.date != old row.date.value)
   claim if succeeds {
     @by_name.get(old row.division) is some(division)
-      and division.date == old row.date
+      and division.date == old row.date.value
       and division.votes == (old self).votes_of(old row.division) + [vote_in(old row, line)]
   }
 
@@ -166,13 +190,14 @@ fn Session.add(edit self, take row: Row, line: Size) {
     if other != old row.division { @by_name.get(other) == (old @by_name).get(other) }
   }
 
+  date = row.date.value
   edit division =
-    @by_name.get_or_insert(row.division, Division { name: row.division, date: row.date, votes: [] })
+    @by_name.get_or_insert(row.division, Division { name: row.division, date, votes: [] })
 
   // There's no telling which date is the mistake, and so which roll applies.
-  if row.date != division.date {
+  if date != division.date {
     fail InvalidList {
-      message: "line {line}: division {row.division} is dated both {division.date} and {row.date}",
+      message: "line {line}: division {row.division} is dated both {division.date} and {date}",
     }
   }
 
