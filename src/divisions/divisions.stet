@@ -3,6 +3,7 @@
 pub module
 
 import csv
+import csv_file
 import names { Name, appearance }
 import time
 
@@ -44,12 +45,6 @@ fn is_midnight(text: Str) -> Bool {
   (clock == " 00:00:00" or clock == "T00:00:00") and (fraction else "").bytes.all(b => b == '0')
 }
 
-const padding = ascii_set(" \t")  // This is what `trim_cells` removes.
-
-// The Go module says the same of the history.
-const runs_over =
-  "a cell can't run over a line (a ditto mark may be the cause, or a CR with no LF after it)"
-
 // Returns the divisions in the order of their first rows. A division's rows needn't be together.
 pub fn parse(text: Str) -> List<Division> fails InvalidList {
   claim if succeeds { group_rows(text) returned result }
@@ -65,8 +60,7 @@ pub fn parse(text: Str) -> List<Division> fails InvalidList {
 
   session = group_rows(text) catch e {
     fail match e {
-      csv.ParseError(problem) => InvalidList { message: "{problem}" }
-      csv.RecordError(problem) => InvalidList { message: "{problem}" }
+      csv_file.InvalidFile(problem) => InvalidList { message: problem.message }
       InvalidList(problem) => problem
     }
   }
@@ -119,12 +113,7 @@ fn group_rows(text: Str) -> List<Division> {
     result.sum(division => division.votes.size) == csv.LineReader.decode.calls.size
   }
 
-  var reader = csv.named_line_reader_with(csv.Options {
-    header_rules: csv.HeaderRules { duplicate_names: :first },
-    max_row_bytes: text.size + 1,
-  })
-
-  var session = Session { by_name: Map() }
+  var reader = csv_file.reader(text), session = Session { by_name: Map() }
   for at, line in text.lines() {
     invariant csv.LineReader.add_line.calls.size == at
     invariant csv.LineReader.add_line.calls.count(call => call.result is :row)
@@ -136,23 +125,11 @@ fn group_rows(text: Str) -> List<Division> {
     invariant session.by_name.values().sum(division => division.votes.size)
       == csv.LineReader.decode.calls.size
 
-    is_in_header = reader.names.is_empty()
-    found = reader.add_line(line)
-    if reader.is_mid_row() or line.has('\r') {
-      fail InvalidList { message: "line {at + 1}: {runs_over}" }
-    }
-
-    match found {
-      :row => session.add(reader.decode<Row>(csv.RecordOptions { trim_cells: true }), reader.line)
-      :need_input => {}
-      :invalid(kind) => fail csv.ParseError { line: reader.error_line(), kind }
-    }
-
-    if is_in_header and not reader.names.is_empty() { check_header(reader.names) }
+    row = csv_file.read_row<Row>(edit reader, line, at + 1) else continue
+    session.add(row, reader.line)
   }
 
-  if reader.names.is_empty() { check_header([]) }
-
+  csv_file.finish<Row>(reader)
   session.by_name.values()
 }
 
@@ -202,16 +179,4 @@ fn Session.add(edit self, take row: Row, line: Size) {
   }
 
   division.votes.push(Vote { line, seat: row.seat, member: row.member, choice: row.vote })
-}
-
-// Decoding only notices a missing column when there's a row, so an empty file would pass for a
-// session with no divisions. It also takes the first of two columns with one name.
-fn check_header(headings: [Text]) {
-  for column in csv.column_names<Row>() {
-    match headings.count(heading => heading.trim_chars(padding) == column) {
-      0 => fail InvalidList { message: "the header has no {column} column" }
-      1 => {}
-      else => fail InvalidList { message: "the header has more than one {column} column" }
-    }
-  }
 }

@@ -42,7 +42,7 @@ expect parse(header).is_empty()
 
 test "a line break inside a name is refused, as it is in the history" {
   rows = "1,2026-01-05,\"A{each("\n", "\r\n")}\r\nB\",Ada,aye\r\n1,2026-01-05,C,Cy,no"
-  expect refusal(header + rows) == "line 2: {runs_over}"
+  expect refusal(header + rows) == "line 2: {csv_file.runs_over}"
 }
 
 test "a quote that opens no cell isn't taken for a line break" {
