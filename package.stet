@@ -3,6 +3,7 @@ stet 55 sha384:26ddffcae810c9e652173bd82c143449b901fbec22662ef3d37be99e9c436ea6b
 folder src/names restricted
 folder src/csv_file restricted
 folder src/divisions restricted
+folder src/rulings restricted
 folder src/roll trusted  // A restricted folder's Go build couldn't see rollbook/.
 folder src/tally trusted  // A restricted folder can't import a trusted one.
 
