@@ -1,23 +1,29 @@
-// tally HISTORY DIVISIONS
+// tally HISTORY DIVISIONS [--rulings FILE]
 //
-// Prints each division's official tally, and the anomalies for the clerks to resolve.
+// Prints each division's official tally, the anomalies for the clerks to resolve, and any rulings
+// that they have made.
 import cli
-import divisions
+import csv_file { InvalidFile }
+import divisions { Division }
 import io
 import names
 import roll
+import rulings
 import system
 import roll/keeper { Book, Keeper }
-import tally/session
+import tally/session { Outcome }
 import ./report
 
 // Tallies each division against the roll of seats in force on its date.
 data Options {
-  history: cli.File,    // a CSV file of seat changes: date,change,seat,holder,into
+  history: cli.File,  // a CSV file of seat changes: date,change,seat,holder,into
   divisions: cli.File,  // a CSV file of votes: division,date,seat,member,vote
+  rulings: cli.File?,  // a CSV file of the clerks' rulings: division,line,ruling,seat,member,reason
 }
 
-Options is cli.Cli { history as "HISTORY", divisions as "DIVISIONS" }
+Options is cli.Cli {
+  history as "HISTORY", divisions as "DIVISIONS", rulings as "--rulings FILE"
+}
 
 table Cause       | exit_code: u8 {
   invalid_input   | 1
@@ -78,17 +84,43 @@ fn run(options: Options) {
     }
   }
 
-  outcomes = session.outcomes(lists, book) catch e {
-    doubt = if e.spellings is none { ", or the roll module failed" } else { "" }
-    fail Failure {
-      cause: :rejected_roll,
-      message: "the roll for {e.date} is rejected: it lists a seat twice{doubt}",
-      spellings: e.spellings,
-    }
+  // The rulings aren't read until every roll has been accepted, since that mistake comes first.
+  outcomes = session.outcomes(lists, book) catch e { fail rejection(e) }
+  output = if options.rulings is some(file) {
+    report.format_with_rulings(apply_rulings(file, lists, outcomes, book))
+  } else {
+    report.format(outcomes)
   }
 
-  io.write_stdout(report.format(outcomes)) catch e {
+  io.write_stdout(output) catch e {
     fail Failure { cause: :lost_output, message: "the output is incomplete: {e.text()}" }
+  }
+}
+
+fn apply_rulings(
+  file: cli.File,
+  lists: [Division],
+  outcomes: [Outcome],
+  book: Book,
+) -> List<Outcome> {
+  text = read_text(file)
+  session.after_rulings(lists, outcomes, rulings.parse(text, lists), book) catch e {
+    fail match e {
+      InvalidFile(problem) => Failure {
+        cause: :invalid_input,
+        message: "{file}: {problem.message}",
+      }
+      roll.Rejected(rejected) => rejection(rejected)
+    }
+  }
+}
+
+fn rejection(rejected: roll.Rejected) -> Failure {
+  doubt = if rejected.spellings is none { ", or the roll module failed" } else { "" }
+  Failure {
+    cause: :rejected_roll,
+    message: "the roll for {rejected.date} is rejected: it lists a seat twice{doubt}",
+    spellings: rejected.spellings,
   }
 }
 

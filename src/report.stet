@@ -1,10 +1,16 @@
-// Lays out the official tally, and the anomalies below it.
-import names
+// Lays out the official tally, and the anomalies and the rulings below it.
+import divisions { Vote }
+import names { spell_out }
+import rulings { Decision, Ruling }
 import unicode
 import tally/anomalies { Anomaly, Fault }
 import tally/session { Outcome }
 
 const anomaly_heading: List<Text> = ["Division", "Line", "Seat", "Member", "Vote", "Problem"]
+
+const ruling_heading: List<Text> = [
+  "Division", "Line", "Seat", "Member", "Vote", "Ruling", "Reason",
+]
 
 // A wider cell pushes the rest of its own row along. Otherwise one very long name would be paid for
 // in every row.
@@ -15,6 +21,10 @@ pub fn format(outcomes: [Outcome]) -> Text {
   claim result.size == tally_table(outcomes).size + 1 + anomaly_table(outcomes).size
 
   "{tally_table(outcomes)}\n{anomaly_table(outcomes)}"
+}
+
+pub fn format_with_rulings(outcomes: [Outcome]) -> Text {
+  "{format(outcomes)}\n{ruling_table(outcomes)}"
 }
 
 fn tally_table(outcomes: [Outcome]) -> Text {
@@ -36,7 +46,7 @@ fn tally_table(outcomes: [Outcome]) -> Text {
 fn tally_row(outcome: Outcome) -> List<Text> {
   tally = outcome.tally
   [
-    outcome.division,
+    spell_out(outcome.division),
     "{outcome.date}",
     "{tally.ayes}",
     "{tally.noes}",
@@ -73,27 +83,62 @@ fn anomaly_rows(outcome: Outcome) -> List<List<Text>> {
 }
 
 fn anomaly_row(division: Str, anomaly: Anomaly) -> List<Text> {
-  vote = anomaly.vote
-  [division, "{vote.line}", vote.seat, vote.member, vote.choice.name, describe(anomaly.fault)]
+  vote_cells(division, anomaly.vote) + [describe(anomaly.fault)]
+}
+
+fn vote_cells(division: Str, vote: Vote) -> List<Text> {
+  [
+    spell_out(division),
+    "{vote.line}",
+    spell_out(vote.seat),
+    spell_out(vote.member),
+    vote.choice.name,
+  ]
 }
 
 fn describe(fault: Fault) -> Text {
   match fault {
     :not_on_roll => "not counted: the seat wasn't on the roll"
     :seat_vacant => "not counted: the seat was vacant"
-    :held_by(holder) => "not counted: the seat was held by {holder}"
+    :held_by(holder) => "not counted: the seat was held by {spell_out(holder)}"
     :repeats(first) => "not counted again: repeats line {first.line}"
     :contradicts(first) => "seat counted as abstaining: contradicts line {first.line}"
   }
 }
 
-// Columns past the end of `alignments` are aligned left.
+fn ruling_table(outcomes: [Outcome]) -> Text {
+  count = outcomes.sum(outcome => outcome.rulings.size)
+  if count == 0 { return "No rulings.\n" }
+
+  var rows: List<List<Text>> = [ruling_heading]
+  rows.append(outcomes.flat_map(ruling_rows))
+  "{count.with_noun("ruling", "rulings")}:\n{lay_out(rows, [:left, :right])}"
+}
+
+fn ruling_rows(outcome: Outcome) -> List<List<Text>> {
+  votes = outcome.rulings.keys().sorted_by(vote => vote.line)
+  votes.map(vote => ruling_row(outcome.division, vote, outcome.rulings[vote]))
+}
+
+fn ruling_row(division: Str, vote: Vote, ruling: Ruling) -> List<Text> {
+  vote_cells(division, vote) + [describe_decision(ruling.decision), spell_out(ruling.reason)]
+}
+
+fn describe_decision(decision: Decision) -> Text {
+  match decision {
+    :strike => "struck"
+    :amend(seat, member) => "read as {spell_out(member)} for {spell_out(seat)}"
+    :uphold => "upheld"
+  }
+}
+
+// Columns past the end of `alignments` are aligned left. The cells' names have to be spelled out
+// already, each by itself, so that an accent typed apart in one doesn't put another in codes.
 fn lay_out(rows: [List<Text>], alignments: [unicode.Align]) -> Text {
-  spelled = rows.map(row => row.map(cell => names.spell_out(cell)))
-  widths = List.filled_by(spelled[0].size, column => column_width(spelled, column))
+  widths = List.filled_by(rows[0].size, column => column_width(rows, column))
 
   var text = ""
-  for row in spelled {
+  for row in rows {
     cells = List.filled_by(row.size, column => match alignments.get(column) else :left {
       :left => unicode.pad_end(row[column], widths[column])
       :right => unicode.pad_start(row[column], widths[column])

@@ -1,14 +1,23 @@
 // Tallies a whole session, each division against the roll of its own date.
 pub module
 
+import csv_file { InvalidFile }
 import divisions { Division }
 import roll { Roll }
+import rulings { Rulings }
 import time
 import roll/keeper { Book }
 import ./anomalies { Anomaly }
+import ./review
 import ./tally { Tally }
 
-pub data Outcome { division: Text, date: time.Date, tally: Tally, anomalies: List<Anomaly> }
+pub data Outcome {
+  division: Text,
+  date: time.Date,
+  tally: Tally,
+  anomalies: List<Anomaly>,
+  rulings: Rulings = Map(),
+}
 
 // One rejected roll fails the session, so that it can't be published with a division missing.
 pub fn outcomes(session: [Division], book: Book) -> List<Outcome> fails roll.Rejected {
@@ -45,4 +54,41 @@ pub fn outcomes(session: [Division], book: Book) -> List<Outcome> fails roll.Rej
   }
 
   outcomes
+}
+
+// Tallies again each division that has rulings. `as_written` has the session's outcomes without
+// them, and the three lists are in the same order.
+pub fn after_rulings(
+  session: [Division],
+  as_written: [Outcome],
+  ruled: [Rulings],
+  book: Book,
+) -> List<Outcome> fails roll.Rejected | InvalidFile {
+  require as_written.size == session.size, ruled.size == session.size
+
+  var revised = List<Outcome>()
+  for at, division in session {
+    revised.push(
+      if ruled[at].is_empty() {
+        as_written[at]
+      } else {
+        ruled_outcome(division, ruled[at], Roll.on(book, division.date))
+      }
+    )
+  }
+
+  revised
+}
+
+fn ruled_outcome(division: Division, ruled: Rulings, roll: Roll) -> Outcome fails InvalidFile {
+  proved require roll.date == division.date
+
+  counted = review.apply(division, ruled, roll)
+  Outcome {
+    division: division.name,
+    date: division.date,
+    tally: Tally.of(counted, roll),
+    anomalies: anomalies.find(counted, roll).filter(anomaly => not ruled.has(anomaly.vote)),
+    rulings: ruled,
+  }
 }
