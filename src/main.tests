@@ -3,7 +3,7 @@ import sim
 import system { FakeDisk, FakeEnv, FakeLog, FakeStdout }
 import unicode
 import roll/keeper { Keeper, Seat }
-import ./model { Event, Session }
+import ./model { Event, Ruling, Session }
 import ./sheets { Layout }
 
 const example_history: [u8] = embed "../example/history.csv"
@@ -745,6 +745,48 @@ test "a session prints what the model says, however its files are written" (
 
   expect main() == 0 and Log.lines == messages
   expect Stdout.out.utf8() == session.report(lines)
+}
+
+// Writes the rulings, and returns the line of each.
+fn write_rulings(session: Session, given: [Ruling], lines: [Int], layout: Layout) -> List<Int> {
+  rows = given.map(ruling => session.ruling_row(ruling, lines))
+  sheet = layout.write(["division", "line", "ruling", "seat", "member", "reason"], rows)
+  Env.arguments = ["history", "divisions", "--rulings", "rulings"]
+  Fs.files["rulings"] = copy sheet.text.bytes
+  sheet.lines
+}
+
+test "rulings are refused or applied as the model says, however their file is written" (
+  drawn: Session,
+  proposed: List<Ruling>,
+  layouts: [Layout; 2],
+  layout: Layout,
+) {
+  var session = copy drawn
+  (_, lines) = write_files(session, session.possible_events(), layouts)
+  while session.refusal(lines) is some((exit_code, message)) {
+    _ = write_rulings(session, session.aim(proposed), lines, layout)
+    expect main() == exit_code and Stdout.out.is_empty() and Log.lines.last() == message
+    if exit_code == 1 { session.division_twist = :capitals } else { session.seat_twist = :capitals }
+    _ = write_files(session, session.possible_events(), layouts)
+  }
+
+  // Each ruling that's at fault is withdrawn, so that every session ends in a tally.
+  var given = List<Ruling>()
+  for ruling in session.aim(proposed) {
+    given.push(ruling)
+    if not session.is_last_at_fault(given) { continue }
+
+    ruling_lines = write_rulings(session, given, lines, layout)
+    expect main() == 1 and Stdout.out.is_empty()
+    expect Log.lines.last() is some(message)
+      and message.starts_with("tally: rulings: line {ruling_lines[given.size - 1]}: ")
+    _ = given.pop()
+  }
+
+  _ = write_rulings(session, given, lines, layout)
+  expect main() == 0
+  expect Stdout.out.utf8() == session.ruled_report(lines, given)
 }
 
 test "a history is refused at its earliest impossible change" (

@@ -1,4 +1,4 @@
-// A plain model of the whole command, which says what two files hold and what has to be printed
+// A plain model of the whole command, which says what the files hold and what has to be printed
 // for them. It shares no code with the program, and never compares names by their text.
 import unicode
 
@@ -240,11 +240,20 @@ pub fn Session.refusal(self, lines: [Int]) -> (u8, Text)? {
   none
 }
 
-// `lines` has the line of each mark in the division lists.
-pub fn Session.report(self, lines: [Int]) -> Text {
+fn Session.motions(self) -> List<Motion> {
   var motions = List<Motion>()
   for mark in @marks { motions.push_unique(mark.motion) }
+  motions
+}
 
+fn Session.vote_cells(self, mark: Mark, line: Int) -> List<Text> {
+  [@division(mark.motion), "{line}", @seat(mark.place), @member(mark.person), mark.way.name]
+}
+
+// `lines` has the line of each mark in the division lists.
+pub fn Session.report(self, lines: [Int]) -> Text { @tables(@motions(), lines, []) }
+
+fn Session.tables(self, motions: [Motion], lines: [Int], ruled_lines: [Int]) -> Text {
   var tallies: List<List<Text>> = [
     ["Division", "Date", "Ayes", "Noes", "Abstentions", "Absences", "Vacancies", "Seats"],
   ]
@@ -263,10 +272,9 @@ pub fn Session.report(self, lines: [Int]) -> Text {
     tallies.push(printed(row))
 
     for at, mark in @marks {
-      if mark.motion == motion and @problem(at, seats[Int(mark.place)], lines) is some(problem) {
-        (seat, member) = (@seat(mark.place), @member(mark.person))
-        cells: List<Text> = [@division(motion), "{lines[at]}", seat, member, mark.way.name, problem]
-        anomalies.push(printed(cells))
+      if mark.motion != motion or ruled_lines.has(lines[at]) { continue }
+      if @problem(at, seats[Int(mark.place)], lines) is some(problem) {
+        anomalies.push(printed(@vote_cells(mark, lines[at]) + [problem]))
       }
     }
   }
@@ -286,5 +294,96 @@ pub fn Session.report(self, lines: [Int]) -> Text {
     0 => "{top}\nNo anomalies.\n"
     1 => "{top}\n1 anomaly:\n{bottom}"
     count => "{top}\n{count.with_commas()} anomalies:\n{bottom}"
+  }
+}
+
+type Verdict = strike | uphold | amend(Place?, Person?)
+
+pub data Ruling { at: Size, verdict: Verdict }  // `at` is the position of a mark.
+
+// Moves each ruling onto one of the marks.
+pub fn Session.aim(self, drawn: [Ruling]) -> List<Ruling> {
+  if @marks.is_empty() { return [] }
+  drawn.map(ruling => Ruling { ..ruling, at: ruling.at % @marks.size })
+}
+
+// The columns are division, line, ruling, seat, member and reason.
+pub fn Session.ruling_row(self, ruling: Ruling, lines: [Int]) -> List<Text> {
+  (verb, seat, member) = match ruling.verdict {
+    :strike => ("strike", "", "")
+    :uphold => ("uphold", "", "")
+    :amend(place, person) => (
+      "amend",
+      place.map(given => @seat(given)) else "",
+      person.map(given => @member(given)) else "",
+    )
+  }
+
+  line = lines[ruling.at]
+  [@division(@marks[ruling.at].motion), "{line}", verb, seat, member, "Minute, item {line}"]
+}
+
+fn Session.is_own(self, mark: Mark) -> Bool {
+  (seats, _) = replay(@possible_events(), @days[Int(mark.motion)])
+  seats[Int(mark.place)] == :held(mark.person)
+}
+
+fn is_same_voter(a: Mark, b: Mark) -> Bool { Mark { ..a, way: b.way } == b }
+
+// Returns the mark as it's read after an amendment, or none for any other ruling.
+fn Session.amended(self, ruling: Ruling) -> Mark? {
+  :amend(place, person) = ruling.verdict else return none
+  mark = @marks[ruling.at]
+  Mark { ..mark, place: place else mark.place, person: person else mark.person }
+}
+
+// Whether the last of these rulings is at fault, given the ones before it in the file.
+pub fn Session.is_last_at_fault(self, rulings: [Ruling]) -> Bool {
+  (earlier, ruling) = (rulings[..rulings.size - 1], rulings[rulings.size - 1])
+  if earlier.any(other => other.at == ruling.at) { return true }
+
+  mark = @marks[ruling.at]
+  if @amended(ruling) is some(read_as) {
+    return @is_own(mark)
+      or not @is_own(read_as)
+      or @marks.any(other => is_same_voter(other, read_as))
+      or earlier.any(other => @amended(other) is some(given) and is_same_voter(given, read_as))
+  }
+
+  written = @marks.count(other => is_same_voter(other, mark))
+  struck =
+    rulings.count(other => other.verdict == :strike and is_same_voter(@marks[other.at], mark))
+  @is_own(mark) and (written == 1 or struck == written)
+}
+
+pub fn Session.ruled_report(self, lines: [Int], rulings: [Ruling]) -> Text {
+  var after = Session { ..self, marks: [] }, lines_after = List<Int>()
+  for at, mark in @marks {
+    ruling = rulings.first_where(ruling => ruling.at == at) else Ruling { at, verdict: :uphold }
+    if ruling.verdict == :strike { continue }
+    after.marks.push(@amended(ruling) else mark)
+    lines_after.push(lines[at])
+  }
+
+  var rows: List<List<Text>> = [["Division", "Line", "Seat", "Member", "Vote", "Ruling", "Reason"]]
+  for motion in @motions() {
+    for at, mark in @marks {
+      if mark.motion == motion and rulings.first_where(ruling => ruling.at == at) is some(ruling) {
+        outcome: Text = match @amended(ruling) {
+          some(read_as) => "read as {@member(read_as.person)} for {@seat(read_as.place)}"
+          none => if ruling.verdict == :strike { "struck" } else { "upheld" }
+        }
+
+        rows.push(printed(@vote_cells(mark, lines[at]) + [outcome, "Minute, item {lines[at]}"]))
+      }
+    }
+  }
+
+  top = after.tables(@motions(), lines_after, rulings.map(ruling => lines[ruling.at]))
+  bottom = unicode.format_table(rows, [:left, :right])
+  match rulings.size {
+    0 => "{top}\nNo rulings.\n"
+    1 => "{top}\n1 ruling:\n{bottom}"
+    count => "{top}\n{count.with_commas()} rulings:\n{bottom}"
   }
 }
