@@ -52,7 +52,17 @@ fn read_text(file: cli.File) -> Text {
 // Nothing is printed but the report on a whole session, as it was read and tallied.
 claim before io.write_stdout(output) {
   any session.outcomes(lists, _) returned outcomes {
-    divisions.parse returned lists and output == report.format(outcomes).bytes
+    divisions.parse returned lists
+      and if rulings.parse never called {
+        output == report.format(outcomes).bytes
+      } else {
+        any session.after_rulings(same_lists, as_written, ruled, _) returned revised {
+          same_lists == lists
+            and identical(as_written, outcomes)
+            and rulings.parse(session: lists) returned ruled
+            and output == report.format_with_rulings(revised).bytes
+        }
+      }
   }
 }
 
@@ -65,6 +75,13 @@ fn run(options: Options) {
   // Each reader is given the whole of its own file.
   claim before Keeper.load(given) { read_text(options.history) returned given }
   claim before divisions.parse(given) { read_text(options.divisions) returned given }
+  claim before rulings.parse(given, _) {
+    options.rulings is some(file) and read_text(file) returned given
+  }
+
+  // Rulings that were asked for are never passed over, and other mistakes are found first.
+  claim before io.write_stdout(_) { options.rulings is none or rulings.parse returned _ }
+  claim before apply_rulings(_, _, _, _) { session.outcomes returned _ }
 
   claim if succeeds {
     io.write_stdout.calls.size == 1 and io.write_stdout never failed

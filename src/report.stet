@@ -24,6 +24,9 @@ pub fn format(outcomes: [Outcome]) -> Text {
 }
 
 pub fn format_with_rulings(outcomes: [Outcome]) -> Text {
+  claim result.starts_with(format(outcomes)) and result.ends_with(ruling_table(outcomes))
+  claim result.size == format(outcomes).size + 1 + ruling_table(outcomes).size
+
   "{format(outcomes)}\n{ruling_table(outcomes)}"
 }
 
@@ -107,6 +110,13 @@ fn describe(fault: Fault) -> Text {
 }
 
 fn ruling_table(outcomes: [Outcome]) -> Text {
+  // Unless there are no rulings, the text ends with a table of all their rows, below its heading.
+  claim if outcomes.any(outcome => not outcome.rulings.is_empty()) {
+    any lay_out(rows, _) returned table {
+      result.ends_with(table) and rows == [ruling_heading] + outcomes.flat_map(ruling_rows)
+    }
+  }
+
   count = outcomes.sum(outcome => outcome.rulings.size)
   if count == 0 { return "No rulings.\n" }
 
@@ -116,6 +126,12 @@ fn ruling_table(outcomes: [Outcome]) -> Text {
 }
 
 fn ruling_rows(outcome: Outcome) -> List<List<Text>> {
+  // Each ruling has just one row.
+  claim is_permutation(
+    result,
+    outcome.rulings.keys().map(vote => ruling_row(outcome.division, vote, outcome.rulings[vote])),
+  )
+
   votes = outcome.rulings.keys().sorted_by(vote => vote.line)
   votes.map(vote => ruling_row(outcome.division, vote, outcome.rulings[vote]))
 }

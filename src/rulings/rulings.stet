@@ -24,11 +24,49 @@ Row is csv.Csv
 
 // Returns the rulings for each division of the session, at that division's position.
 pub fn parse(text: Str, session: [Division]) -> List<Rulings> fails InvalidFile {
+  claim if succeeds { result.size == session.size }
+
+  // Each row becomes one ruling, on the vote at its line of its division.
+  claim if succeeds {
+    every csv.LineReader.decode<Row>(_, _) returned row {
+      any at, division in session { holds(result[at], division, row) }
+    }
+  }
+
+  claim if succeeds {
+    result.sum(rulings => rulings.size) == csv.LineReader.decode.calls.size
+  }
+
+  // No line is altered or passed over, each row that's found is decoded, and none runs over a line.
+  claim before csv.LineReader.add_line(_, given) {
+    text.lines().get(csv.LineReader.add_line.calls.size) is some(next) and given == next.bytes
+  }
+
+  claim if succeeds {
+    csv.LineReader.add_line.calls.size == text.lines().size
+      and csv.LineReader.add_line.calls.count(call => call.result is :row)
+        == csv.LineReader.decode.calls.size
+      and every csv.LineReader.add_line(source, line) returned _ {
+        not source.is_mid_row() and not line.has('\r')
+      }
+  }
+
   var positions = Map<Text, Size>()
   for position, division in session { positions[division.name] = position }
 
   var reader = csv_file.reader(text), found = List.filled(session.size, Rulings())
   for at, line in text.lines() {
+    invariant csv.LineReader.add_line.calls.size == at
+    invariant csv.LineReader.add_line.calls.count(call => call.result is :row)
+      == csv.LineReader.decode.calls.size
+    invariant found.size == session.size
+    invariant found.sum(rulings => rulings.size) == csv.LineReader.decode.calls.size
+    invariant every csv.LineReader.decode<Row>(_, _) returned row {
+      positions.get(row.division) is some(position)
+        and position < session.size
+        and holds(found[position], session[position], row)
+    }
+
     row = csv_file.read_row<Row>(edit reader, line, at + 1) else continue
     position = positions.get(row.division)
       else fail mistake(at + 1, "the lists have no division {row.division}")
@@ -39,7 +77,30 @@ pub fn parse(text: Str, session: [Division]) -> List<Rulings> fails InvalidFile 
   found
 }
 
+spec fn holds(rulings: Rulings, division: Division, row: Row) -> Bool {
+  division.name == row.division and any vote, ruling in rulings {
+    division.votes.has(vote) and vote.line == row.line and says(row, vote, ruling)
+  }
+}
+
+spec fn says(row: Row, vote: Vote, ruling: Ruling) -> Bool {
+  ruling.reason == row.reason and match ruling.decision {
+    :strike => row.ruling == :strike
+    :uphold => row.ruling == :uphold
+    :amend(seat, member) => row.ruling == :amend
+      and seat == (if looks_blank(row.seat) { vote.seat } else { row.seat })
+      and member == (if looks_blank(row.member) { vote.member } else { row.member })
+  }
+}
+
 fn add(edit rulings: Rulings, division: Division, row: Row, line: Size) fails InvalidFile {
+  proved require division.name == row.division
+  claim if succeeds {
+    holds(rulings, division, row) and rulings.size == (old rulings).size + 1
+  }
+
+  claim every vote, ruling in old rulings { rulings.get(vote) == ruling }
+
   if row.ruling != :amend and not (looks_blank(row.seat) and looks_blank(row.member)) {
     fail mistake(line, "only amend may fill in the seat or the member")
   }

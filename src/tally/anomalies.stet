@@ -13,11 +13,13 @@ pub type Fault =
 
 pub data Anomaly { vote: Vote, fault: Fault }
 
-spec fn is_holders_own(vote: Vote, roll: Roll) -> Bool {
+internal spec fn is_holders_own(vote: Vote, roll: Roll) -> Bool {
   any seat in roll.seats { seat.name == vote.seat and seat.holder == vote.member }
 }
 
-spec fn is_same_voter(a: Vote, b: Vote) -> Bool { a.seat == b.seat and a.member == b.member }
+internal spec fn is_same_voter(a: Vote, b: Vote) -> Bool {
+  a.seat == b.seat and a.member == b.member
+}
 
 // Whether `fault` is the truth about a vote that came after the votes in `earlier`.
 spec fn is_true_of(fault: Fault, vote: Vote, earlier: [Vote], roll: Roll) -> Bool {
@@ -38,7 +40,7 @@ spec fn is_true_of(fault: Fault, vote: Vote, earlier: [Vote], roll: Roll) -> Boo
 }
 
 // Every vote is owed a report unless it's the holder's own, and their first.
-spec fn is_irregular(votes: [Vote], at: Int, roll: Roll) -> Bool {
+internal spec fn is_irregular(votes: [Vote], at: Int, roll: Roll) -> Bool {
   0 <= at < votes.size
     and (not is_holders_own(votes[at], roll)
       or any earlier in 0..at { is_same_voter(votes[earlier], votes[at]) })

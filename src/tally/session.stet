@@ -2,13 +2,13 @@
 pub module
 
 import csv_file { InvalidFile }
-import divisions { Division }
+import divisions { Division, Vote }
 import roll { Roll }
 import rulings { Rulings }
 import time
 import roll/keeper { Book }
-import ./anomalies { Anomaly }
-import ./review
+import ./anomalies { Anomaly, is_holders_own, is_irregular, is_same_voter }
+import ./review { counted_as, is_struck }
 import ./tally { Tally }
 
 pub data Outcome {
@@ -66,8 +66,40 @@ pub fn after_rulings(
 ) -> List<Outcome> fails roll.Rejected | InvalidFile {
   require as_written.size == session.size, ruled.size == session.size
 
+  // A division without rulings stays as it was, and any other meets the roll of its own date.
+  claim if succeeds {
+    result.size == session.size and every at, division in session {
+      if ruled[at].is_empty() {
+        identical(result[at], as_written[at])
+      } else {
+        any Roll.on(_, date) returned in_force {
+          date == division.date
+            and in_force.date == date
+            and ruled_outcome(division, ruled[at], in_force) returns outcome
+            and identical(result[at], outcome)
+        }
+      }
+    }
+  }
+
+  claim if succeeds { Roll.on never failed }
+
   var revised = List<Outcome>()
   for at, division in session {
+    invariant revised.size == at
+    invariant every done in 0..at {
+      if ruled[done].is_empty() {
+        identical(revised[done], as_written[done])
+      } else {
+        any Roll.on(_, date) returned in_force {
+          date == session[done].date
+            and in_force.date == date
+            and ruled_outcome(session[done], ruled[done], in_force) returns outcome
+            and identical(revised[done], outcome)
+        }
+      }
+    }
+
     revised.push(
       if ruled[at].is_empty() {
         as_written[at]
@@ -80,10 +112,51 @@ pub fn after_rulings(
   revised
 }
 
+// Whether this is a holder's own vote, and each of their earlier ones is struck.
+spec fn is_left_first(votes: [Vote], at: Size, ruled: Rulings, roll: Roll) -> Bool {
+  at < votes.size and is_holders_own(votes[at], roll) and every earlier in 0..at {
+    if is_same_voter(votes[earlier], votes[at]) { is_struck(votes[earlier], ruled) }
+  }
+}
+
 fn ruled_outcome(division: Division, ruled: Rulings, roll: Roll) -> Outcome fails InvalidFile {
   proved require roll.date == division.date
+  claim if review.apply(division, ruled, roll) returns after {
+    succeeds
+      and result.division == division.name
+      and result.date == division.date
+      and result.tally == Tally.of(after, roll)
+      and result.anomalies
+        == anomalies.find(after, roll).filter(anomaly => not ruled.has(anomaly.vote))
+      and identical(result.rulings, ruled)
+  } else {
+    fails
+  }
+
+  // No anomaly drops out unless it has a ruling, or strikes have made it its holder's first vote.
+  claim if succeeds {
+    every at, vote in division.votes {
+      if is_irregular(division.votes, at, roll) {
+        ruled.has(vote)
+          or is_left_first(division.votes, at, ruled, roll)
+          or any anomaly in result.anomalies { anomaly.vote == vote }
+      }
+    }
+  }
 
   counted = review.apply(division, ruled, roll)
+  prove every at, vote in division.votes {
+    if is_irregular(division.votes, at, roll)
+        and not ruled.has(vote)
+        and not is_left_first(division.votes, at, ruled, roll) {
+      any position, kept in counted.votes {
+        kept == vote and is_irregular(counted.votes, position, roll)
+      }
+    }
+  } by {
+    stays_irregular(division.votes, counted.votes, at, ruled, roll)
+  }
+
   Outcome {
     division: division.name,
     date: division.date,
@@ -91,4 +164,28 @@ fn ruled_outcome(division: Division, ruled: Rulings, roll: Roll) -> Outcome fail
     anomalies: anomalies.find(counted, roll).filter(anomaly => not ruled.has(anomaly.vote)),
     rulings: ruled,
   }
+}
+
+proof fn stays_irregular(written: [Vote], counted: [Vote], at: Size, ruled: Rulings, roll: Roll) {
+  require counted == written.filter_map(vote => counted_as(vote, ruled))
+  require every vote, ruling in ruled {
+    if is_holders_own(vote, roll) { ruling.decision is not :amend(_, _) }
+  }
+
+  require is_irregular(written, at, roll), not ruled.has(written[at])
+  require not is_left_first(written, at, ruled, roll)
+  claim any position, kept in counted {
+    kept == written[at] and is_irregular(counted, position, roll)
+  }
+
+  spec before = written[..at].filter_map(vote => counted_as(vote, ruled))
+  spec after = written[at + 1..].filter_map(vote => counted_as(vote, ruled))
+  prove written == written[..at] + [written[at]] + written[at + 1..]
+  prove counted == before + [written[at]] + after
+  prove counted[before.size] == written[at]
+  prove if is_holders_own(written[at], roll) {
+    any other in before { is_same_voter(other, written[at]) }
+  }
+
+  prove is_irregular(counted, before.size, roll)
 }

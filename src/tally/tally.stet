@@ -15,16 +15,16 @@ pub type Tally {
 }
   claim @ayes + @noes + @abstentions + @absences + @vacancies == @seats
 
-type Column = aye | no | abstention | absence | vacancy
+internal type Column = aye | no | abstention | absence | vacancy
 
 // Whether the seat's own holder is recorded as making this choice for it.
-spec fn chose(votes: [Vote], seat: Seat, choice: Choice) -> Bool {
+internal spec fn chose(votes: [Vote], seat: Seat, choice: Choice) -> Bool {
   any vote in votes {
     vote.seat == seat.name and seat.holder == vote.member and vote.choice == choice
   }
 }
 
-spec fn belongs_in(votes: [Vote], seat: Seat, column: Column) -> Bool {
+internal spec fn belongs_in(votes: [Vote], seat: Seat, column: Column) -> Bool {
   aye = chose(votes, seat, :aye)
   no = chose(votes, seat, :no)
   abstained = chose(votes, seat, :abstain)
@@ -95,7 +95,7 @@ pub proof fn a_stray_vote_changes_nothing(
   claim Tally.of(tampered, roll) == Tally.of(honest, roll)
 }
 
-spec fn has_holders_vote(votes: [Vote], seat: Seat) -> Bool {
+internal spec fn has_holders_vote(votes: [Vote], seat: Seat) -> Bool {
   any vote in votes { vote.seat == seat.name and seat.holder == vote.member }
 }
 
