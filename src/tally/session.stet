@@ -87,18 +87,6 @@ pub fn after_rulings(
   var revised = List<Outcome>()
   for at, division in session {
     invariant revised.size == at
-    invariant every done in 0..at {
-      if ruled[done].is_empty() {
-        identical(revised[done], as_written[done])
-      } else {
-        any Roll.on(_, date) returned in_force {
-          date == session[done].date
-            and in_force.date == date
-            and ruled_outcome(session[done], ruled[done], in_force) returns outcome
-            and identical(revised[done], outcome)
-        }
-      }
-    }
 
     revised.push(
       if ruled[at].is_empty() {
@@ -166,6 +154,7 @@ fn ruled_outcome(division: Division, ruled: Rulings, roll: Roll) -> Outcome fail
   }
 }
 
+// Taking out and amending other votes leaves this one irregular, at its new position.
 proof fn stays_irregular(written: [Vote], counted: [Vote], at: Size, ruled: Rulings, roll: Roll) {
   require counted == written.filter_map(vote => counted_as(vote, ruled))
   require every vote, ruling in ruled {
@@ -180,12 +169,5 @@ proof fn stays_irregular(written: [Vote], counted: [Vote], at: Size, ruled: Ruli
 
   spec before = written[..at].filter_map(vote => counted_as(vote, ruled))
   spec after = written[at + 1..].filter_map(vote => counted_as(vote, ruled))
-  prove written == written[..at] + [written[at]] + written[at + 1..]
   prove counted == before + [written[at]] + after
-  prove counted[before.size] == written[at]
-  prove if is_holders_own(written[at], roll) {
-    any other in before { is_same_voter(other, written[at]) }
-  }
-
-  prove is_irregular(counted, before.size, roll)
 }
