@@ -5,6 +5,8 @@ set -eu
 example="$(dirname "$0")/../example"
 "$PROGRAM" "$example/history.csv" "$example/divisions.csv" > out
 diff "$example/tally.txt" out
+"$PROGRAM" "$example/history.csv" "$example/divisions.csv" --rulings "$example/rulings.csv" > out
+diff "$example/tally-ruled.txt" out
 
 # A tally that couldn't be written isn't a success.
 if [ -w /dev/full ]; then
