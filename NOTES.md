@@ -61,6 +61,7 @@
   twice refuses the file.
 - The rulings aren't opened until the other two files and every division's roll have been accepted,
   so a mistake in those is reported even before a rulings file that can't be read.
+- A ruling's `line` may be written as a spreadsheet might write a whole number, as in `07` or `7.0`.
 - If several rulings are at fault, one is reported. It's the first that is malformed, names no vote
   or is a second ruling on its line. Failing that, it's in the first division that has one at fault.
 - A holder is the holder of one seat, so a namesake's vote for another seat has no bearing on what

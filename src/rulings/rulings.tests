@@ -48,6 +48,10 @@ test "a spreadsheet's export is read, with its columns in any order" {
     == [(3, Ruling { line: 3, decision: :amend("Ynys Môn", "Quill, Ada"), reason: "Why" })]
 }
 
+test "a line may be written as a spreadsheet might write it" {
+  expect read_rulings(header + "B,{each("05", "+5", "5.0")},strike,,,Why")[0][0].0 == 5
+}
+
 test "the header needs each column just once" {
   expect refusal("") == "the header has no division column"
   expect refusal("division,line,ruling,reason\n") == "the header has no seat column"
