@@ -1,10 +1,10 @@
 # Notes
 
 ## Open questions
-- **When a holder's first vote is struck, should the vote that takes its place be printed?** It was
-  an anomaly, and has no ruling of its own, and "no anomaly leaves the report without one". But it
-  now counts, and the ticket's second case has it in neither table. Here the strike is taken as the
-  ruling that resolves it, so it isn't printed.
+- **What should `--name-width` do when it would print two divisions under the same name?** With 24,
+  `Finance Bill: Report Stage: New Clause 12` and `Finance Bill: Committee: New Clause 12` both come
+  to `Finance Bil... Clause 12`, which rule 8 forbids. Refusing the lists would drop every row, so
+  here just those names are printed whole, and the column is as wide as they are.
 
 ## Rules that must always hold
 1. Each division is tallied against the roll in force on its own date.
@@ -21,11 +21,15 @@
 7. When a tally is printed, every line below the header of each file, unless it's empty, was read
    as one row of its own.
 8. No printed tally has two divisions whose names look the same, or comes from a roll with two seats
-   whose names look the same. README.md says which names do.
+   whose names look the same. README.md says which names do. That goes for shortened names too.
 9. No ruling changes the column of a holder whom the tellers recorded in just one way, or makes
    anyone absent.
 10. Every ruling is printed exactly once. No anomaly leaves the report without a ruling on it, or a
     strike on each of its holder's earlier votes.
+11. The vote that takes a struck vote's place isn't printed, since the strike resolves it. A ruling
+    on that vote itself is still printed.
+12. `--name-width` changes no count, and doesn't add, drop or reorder a row.
+13. A division is printed under the same name in every table.
 
 ## Other rules
 - Seats, members and divisions are matched by their exact spelling, apart from spaces and tabs at
@@ -36,7 +40,15 @@
   both spellings.
 - In the report and in messages, a character that can't be seen is written as a code, such as
   `<U+00A0>`, even where it belongs in the name. So is an accent that's typed apart from its letter.
-- A name that's over 200 columns wide is printed whole, and puts just its own row out of line.
+- A name that's over 200 columns wide is printed whole, unless `--name-width` shortens it, and puts
+  just its own row out of line.
+- `--name-width N`, from 9 to 200, prints a division's name that's wider than N as its beginning,
+  `...` and its end. They get half of N - 3 columns each, and the beginning gets the odd one.
+- A name is cut as it's printed, and never inside a code or what a reader sees as one character, such
+  as a flag or a letter with its marks. An accent that's printed as a code is a piece by itself.
+- Shortened names are compared as they're printed, so two that differ by a code don't look the same,
+  and two that differ by a doubled space do. If a name that has to stay whole then looks like
+  another's short form, that one stays whole too.
 - A cell is blank if it has only white space and invisible characters, such as a no-break space.
 - Lines end in LF or CR LF. Any other CR, or a quote that's still open at the end of its line, is a
   line break in a cell. In any column or in the header, it refuses the file with exit code 1, and the
