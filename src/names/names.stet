@@ -69,3 +69,35 @@ pub fn spell_out(text: Str) -> Text {
 
   spelled
 }
+
+pub type Width = Int where 9 <= it <= 200
+
+const ellipsis = "..."
+
+// Leaves out the middle of a name that's wider than `width`. It has to be spelled out already.
+fn shorten(spelled: Str, width: Width) -> Text {
+  if unicode.display_width(spelled) <= width { return spelled }
+
+  room = width - ellipsis.size
+  cuts = cut_points(spelled)
+  beginning = cuts.partition_point(at => unicode.display_width(spelled[..at]) <= room.ceil_div(2))
+  end = cuts.partition_point(at => unicode.display_width(spelled[at..]) > room / 2)
+  "{spelled[..cuts[beginning - 1]]}{ellipsis}{spelled[cuts[end]..]}"
+}
+
+// Returns the offsets, from 0 to the size, that are inside neither a code nor what a reader sees as
+// one character. Once a name is spelled out, every "<U+" in it begins a code.
+fn cut_points(spelled: Str) -> List<Size> {
+  var cuts: List<Size> = [0], at = 0, is_in_code = false
+  for character in unicode.graphemes(spelled) {
+    for byte in character.bytes {
+      if spelled.bytes[at..].starts_with("<U+") { is_in_code = true }
+      if byte == '>' { is_in_code = false }
+      at += 1
+    }
+
+    if not is_in_code { cuts.push(at) }
+  }
+
+  cuts
+}
