@@ -72,6 +72,35 @@ pub fn spell_out(text: Str) -> Text {
 
 pub type Width = Int where 9 <= it <= 200
 
+// Spells out each name, and shortens those that are too wide. A name stays whole if its short form
+// would look the same as another in the result, since a reader couldn't tell them apart.
+pub fn fit(names: [Str], width: Width) -> List<Text> {
+  whole = names.map(name => spell_out(name))
+  var fitted = whole.map(name => shorten(name, width))
+
+  // A name that's made whole again may look like another's short form, so this can take rounds.
+  loop {
+    is_shared = have_lookalikes(fitted)
+    restored = List.filled_by(names.size, at => if is_shared[at] { whole[at] } else { fitted[at] })
+    if restored == fitted { return fitted }
+    fitted = restored
+  }
+}
+
+// Says of each name whether another looks the same.
+fn have_lookalikes(names: [Text]) -> List<Bool> {
+  var is_shared = List.filled(names.size, false), positions = Map<Text, Size>()
+  for at, name in names {
+    first = positions.get_or_insert(appearance(name), at)
+    if first != at {
+      is_shared[first] = true
+      is_shared[at] = true
+    }
+  }
+
+  is_shared
+}
+
 const ellipsis = "..."
 
 // Leaves out the middle of a name that's wider than `width`. It has to be spelled out already.
@@ -96,7 +125,7 @@ fn cut_points(spelled: Str) -> List<Size> {
       at += 1
     }
 
-    if not is_in_code { cuts.push(at) }
+    if not is_in_code or at == spelled.size { cuts.push(at) }
   }
 
   cuts

@@ -62,6 +62,10 @@ test "a code is measured as it's printed, and is kept or left out whole" {
   expect shorten(spell_out(name), Width(width)) == short
 }
 
+test "a code that's never closed runs to the end of the text" {
+  expect shorten(" Stage: No 1<U+00Bill ", 9) == " St..."
+}
+
 // What may not be split, as it's written and as it's printed.
 table Piece   | written: Str         | printed: Str         | columns: Int {
   letter      | "a"                  | "a"                  | 1
@@ -99,4 +103,57 @@ test "each end has as many whole pieces as fit in its half" (pieces: List<Piece>
 test "whatever its characters, a shortened name fits" (name: Text) {
   width = Width(each(9, 10, 24, 200))
   expect unicode.display_width(shorten(spell_out(name), width)) <= width
+}
+
+const report_stage = "Finance Bill: Report Stage: New Clause 12"
+
+test "names stay whole if they'd look the same once shortened, and the others are shortened" {
+  other = each(
+    "Finance Bill: Committee: New Clause 12",
+    "Finance Bil... Clause 12",
+    "Finance Bil...   Clause 12",
+  )
+
+  expect fit([report_stage, "Railways Bill: Programme: Third Reading", other], 24)
+    == [report_stage, "Railways Bi...rd Reading", other]
+}
+
+test "short forms look the same if they differ in spacing, but not if they differ in a code" {
+  expect fit(["A  B is the first", "A B...irst"], 11) == ["A  B is the first", "A B...irst"]
+  expect fit(["A  B C is the first", "A B  C was first"], 15)
+    == ["A  B C is the first", "A B  C was first"]
+  expect fit(["Finance Bill: Report\u{a0}1", "Finance Bill: Committee\u{2009}1"], 21)
+    == ["Finance B...<U+00A0>1", "Finance B...<U+2009>1"]
+}
+
+test "a name that has to stay whole can keep another whole, but one that's shortened can't" {
+  spaced = "A     B...end"
+  expect fit([spaced, "A B and the end"], 9) == ["A  ...end", "A B...end"]
+  expect fit([spaced, "A B and the end", "A ...end"], 9) == [spaced, "A B and the end", "A ...end"]
+}
+
+table Word | text: Str {
+  letter   | "a"
+  other    | "bbb"
+  space    | " "
+  spaces   | "    "
+  dots     | "..."
+}
+
+test "names that looked different still do, and only stay too wide if they must" (
+  drawn: List<[Word; 5]>,
+) {
+  var whole = drawn.map(words => "a{words.map(word => word.text).join("")}a")
+  whole.sort_by(name => appearance(name))
+  whole.dedup_by(name => appearance(name))
+
+  width = Width(each(9..=12))
+  fitted = fit(whole.map(name => name[..]), width)
+  expect find_lookalikes(fitted.map(name => name[..])) is none
+  for at, name in whole {
+    short = shorten(name, width)
+    is_taken = whole.count(other => appearance(shorten(other, width)) == appearance(short)) > 1
+      or fitted.any(other => other != fitted[at] and appearance(other) == appearance(short))
+    expect fitted[at] == if is_taken { name } else { short }
+  }
 }
