@@ -1,4 +1,4 @@
-// tally HISTORY DIVISIONS [--rulings FILE]
+// tally HISTORY DIVISIONS [--rulings FILE] [--name-width N]
 //
 // Prints each division's official tally, the anomalies for the clerks to resolve, and any rulings
 // that they have made.
@@ -19,10 +19,14 @@ data Options {
   history: cli.File,  // a CSV file of seat changes: date,change,seat,holder,into
   divisions: cli.File,  // a CSV file of votes: division,date,seat,member,vote
   rulings: cli.File?,  // a CSV file of the clerks' rulings: division,line,ruling,seat,member,reason
+  name_width: names.Width?,  // shorten divisions' names to N columns, from 9 to 200
 }
 
 Options is cli.Cli {
-  history as "HISTORY", divisions as "DIVISIONS", rulings as "--rulings FILE"
+  history as "HISTORY",
+  divisions as "DIVISIONS",
+  rulings as "--rulings FILE",
+  name_width as "--name-width N"
 }
 
 table Cause       | exit_code: u8 {
@@ -54,13 +58,17 @@ claim before io.write_stdout(output) {
   any session.outcomes(lists, _) returned outcomes {
     divisions.parse returned lists
       and if rulings.parse never called {
-        output == report.format(outcomes).bytes
+        any report.name_divisions(named, _) returned entries {
+          identical(named, outcomes) and output == report.format(entries).bytes
+        }
       } else {
         any session.after_rulings(same_lists, as_written, ruled, _) returned revised {
           same_lists == lists
             and identical(as_written, outcomes)
             and rulings.parse(session: lists) returned ruled
-            and output == report.format_with_rulings(revised).bytes
+            and any report.name_divisions(named, _) returned entries {
+              identical(named, revised) and output == report.format_with_rulings(entries).bytes
+            }
         }
       }
   }
@@ -83,6 +91,9 @@ fn run(options: Options) {
   claim before io.write_stdout(_) { options.rulings is none or rulings.parse returned _ }
   claim before apply_rulings(_, _, _, _) { session.outcomes returned _ }
 
+  // Names are shortened just as was asked.
+  claim before report.name_divisions(_, width) { width == options.name_width }
+
   claim if succeeds {
     io.write_stdout.calls.size == 1 and io.write_stdout never failed
   }
@@ -104,9 +115,10 @@ fn run(options: Options) {
   // The rulings aren't read until every roll has been accepted, since that mistake comes first.
   outcomes = session.outcomes(lists, book) catch e { fail rejection(e) }
   output = if options.rulings is some(file) {
-    report.format_with_rulings(apply_rulings(file, lists, outcomes, book))
+    revised = apply_rulings(file, lists, outcomes, book)
+    report.format_with_rulings(report.name_divisions(revised, options.name_width))
   } else {
-    report.format(outcomes)
+    report.format(report.name_divisions(outcomes, options.name_width))
   }
 
   io.write_stdout(output) catch e {

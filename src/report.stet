@@ -16,41 +16,54 @@ const ruling_heading: List<Text> = [
 // in every row.
 const max_column_width = 200
 
-pub fn format(outcomes: [Outcome]) -> Text {
-  claim result.starts_with(tally_table(outcomes)) and result.ends_with(anomaly_table(outcomes))
-  claim result.size == tally_table(outcomes).size + 1 + anomaly_table(outcomes).size
+// A division's outcome, and the name that it's printed under in every table.
+pub type Entry { name: Text, outcome: read Outcome }
 
-  "{tally_table(outcomes)}\n{anomaly_table(outcomes)}"
+pub fn name_divisions(outcomes: [Outcome], name_width: names.Width?) -> List<Entry> {
+  printed = if name_width is some(width) {
+    names.fit(outcomes.map(outcome => outcome.division[..]), width)
+  } else {
+    outcomes.map(outcome => spell_out(outcome.division))
+  }
+
+  List.filled_by(outcomes.size, at => Entry { name: printed[at], outcome: outcomes[at] })
 }
 
-pub fn format_with_rulings(outcomes: [Outcome]) -> Text {
-  claim result.starts_with(format(outcomes)) and result.ends_with(ruling_table(outcomes))
-  claim result.size == format(outcomes).size + 1 + ruling_table(outcomes).size
+pub fn format(entries: [Entry]) -> Text {
+  claim result.starts_with(tally_table(entries)) and result.ends_with(anomaly_table(entries))
+  claim result.size == tally_table(entries).size + 1 + anomaly_table(entries).size
 
-  "{format(outcomes)}\n{ruling_table(outcomes)}"
+  "{tally_table(entries)}\n{anomaly_table(entries)}"
 }
 
-fn tally_table(outcomes: [Outcome]) -> Text {
+pub fn format_with_rulings(entries: [Entry]) -> Text {
+  claim result.starts_with(format(entries)) and result.ends_with(ruling_table(entries))
+  claim result.size == format(entries).size + 1 + ruling_table(entries).size
+
+  "{format(entries)}\n{ruling_table(entries)}"
+}
+
+fn tally_table(entries: [Entry]) -> Text {
   // The table that's returned has a row for each division, in order, below its heading.
   claim any lay_out(rows, _) returned table {
     result == table
-      and rows.size == 1 + outcomes.size
-      and every at, outcome in outcomes { rows[1 + at] == tally_row(outcome) }
+      and rows.size == 1 + entries.size
+      and every at, entry in entries { rows[1 + at] == tally_row(entry) }
   }
 
   var rows: List<List<Text>> = [
     ["Division", "Date", "Ayes", "Noes", "Abstentions", "Absences", "Vacancies", "Seats"],
   ]
 
-  for outcome in outcomes { rows.push(tally_row(outcome)) }
+  for entry in entries { rows.push(tally_row(entry)) }
   lay_out(rows, [:left, :left, :right, :right, :right, :right, :right, :right])
 }
 
-fn tally_row(outcome: Outcome) -> List<Text> {
-  tally = outcome.tally
+fn tally_row(entry: Entry) -> List<Text> {
+  tally = entry.outcome.tally
   [
-    spell_out(outcome.division),
-    "{outcome.date}",
+    entry.name,
+    "{entry.outcome.date}",
     "{tally.ayes}",
     "{tally.noes}",
     "{tally.abstentions}",
@@ -60,43 +73,38 @@ fn tally_row(outcome: Outcome) -> List<Text> {
   ]
 }
 
-fn anomaly_table(outcomes: [Outcome]) -> Text {
+fn anomaly_table(entries: [Entry]) -> Text {
   // Unless there are no anomalies, the text ends with a table of all their rows, below its heading.
-  claim if outcomes.any(outcome => not outcome.anomalies.is_empty()) {
+  claim if entries.any(entry => not entry.outcome.anomalies.is_empty()) {
     any lay_out(rows, _) returned table {
-      result.ends_with(table) and rows == [anomaly_heading] + outcomes.flat_map(anomaly_rows)
+      result.ends_with(table) and rows == [anomaly_heading] + entries.flat_map(anomaly_rows)
     }
   }
 
-  count = outcomes.sum(outcome => outcome.anomalies.size)
+  count = entries.sum(entry => entry.outcome.anomalies.size)
   if count == 0 { return "No anomalies.\n" }
 
   var rows: List<List<Text>> = [anomaly_heading]
-  rows.append(outcomes.flat_map(anomaly_rows))
+  rows.append(entries.flat_map(anomaly_rows))
   "{count.with_noun("anomaly", "anomalies")}:\n{lay_out(rows, [:left, :right])}"
 }
 
-fn anomaly_rows(outcome: Outcome) -> List<List<Text>> {
-  claim result.size == outcome.anomalies.size
-  claim every at, anomaly in outcome.anomalies {
-    result[at] == anomaly_row(outcome.division, anomaly)
+fn anomaly_rows(entry: Entry) -> List<List<Text>> {
+  claim result.size == entry.outcome.anomalies.size
+  claim every at, anomaly in entry.outcome.anomalies {
+    result[at] == anomaly_row(entry.name, anomaly)
   }
 
-  outcome.anomalies.map(anomaly => anomaly_row(outcome.division, anomaly))
+  entry.outcome.anomalies.map(anomaly => anomaly_row(entry.name, anomaly))
 }
 
 fn anomaly_row(division: Str, anomaly: Anomaly) -> List<Text> {
   vote_cells(division, anomaly.vote) + [describe(anomaly.fault)]
 }
 
+// The division's name is as it's printed.
 fn vote_cells(division: Str, vote: Vote) -> List<Text> {
-  [
-    spell_out(division),
-    "{vote.line}",
-    spell_out(vote.seat),
-    spell_out(vote.member),
-    vote.choice.name,
-  ]
+  [division, "{vote.line}", spell_out(vote.seat), spell_out(vote.member), vote.choice.name]
 }
 
 fn describe(fault: Fault) -> Text {
@@ -109,31 +117,32 @@ fn describe(fault: Fault) -> Text {
   }
 }
 
-fn ruling_table(outcomes: [Outcome]) -> Text {
+fn ruling_table(entries: [Entry]) -> Text {
   // Unless there are no rulings, the text ends with a table of all their rows, below its heading.
-  claim if outcomes.any(outcome => not outcome.rulings.is_empty()) {
+  claim if entries.any(entry => not entry.outcome.rulings.is_empty()) {
     any lay_out(rows, _) returned table {
-      result.ends_with(table) and rows == [ruling_heading] + outcomes.flat_map(ruling_rows)
+      result.ends_with(table) and rows == [ruling_heading] + entries.flat_map(ruling_rows)
     }
   }
 
-  count = outcomes.sum(outcome => outcome.rulings.size)
+  count = entries.sum(entry => entry.outcome.rulings.size)
   if count == 0 { return "No rulings.\n" }
 
   var rows: List<List<Text>> = [ruling_heading]
-  rows.append(outcomes.flat_map(ruling_rows))
+  rows.append(entries.flat_map(ruling_rows))
   "{count.with_noun("ruling", "rulings")}:\n{lay_out(rows, [:left, :right])}"
 }
 
-fn ruling_rows(outcome: Outcome) -> List<List<Text>> {
+fn ruling_rows(entry: Entry) -> List<List<Text>> {
   // Each ruling has just one row.
   claim is_permutation(
     result,
-    outcome.rulings.keys().map(vote => ruling_row(outcome.division, vote, outcome.rulings[vote])),
+    entry.outcome.rulings.keys()
+      .map(vote => ruling_row(entry.name, vote, entry.outcome.rulings[vote])),
   )
 
-  votes = outcome.rulings.keys().sorted_by(vote => vote.line)
-  votes.map(vote => ruling_row(outcome.division, vote, outcome.rulings[vote]))
+  votes = entry.outcome.rulings.keys().sorted_by(vote => vote.line)
+  votes.map(vote => ruling_row(entry.name, vote, entry.outcome.rulings[vote]))
 }
 
 fn ruling_row(division: Str, vote: Vote, ruling: Ruling) -> List<Text> {
