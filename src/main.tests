@@ -910,7 +910,7 @@ fn write_files(session: Session, events: [Event], layouts: [Layout; 2]) -> (List
   changes = events.map(event => session.history_row(event))
   history = layouts[0].write(["date", "change", "seat", "holder", "into"], changes)
   votes = layouts[1].write(["division", "date", "seat", "member", "vote"], session.vote_rows())
-  Env.arguments = ["history", "divisions"]
+  Env.arguments = session.arguments()
   Fs.files["history"] = copy history.text.bytes
   Fs.files["divisions"] = copy votes.text.bytes
   (history.lines, votes.lines)
@@ -938,7 +938,7 @@ test "a session prints what the model says, however its files are written" (
 fn write_rulings(session: Session, given: [Ruling], lines: [Int], layout: Layout) -> List<Int> {
   rows = given.map(ruling => session.ruling_row(ruling, lines))
   sheet = layout.write(["division", "line", "ruling", "seat", "member", "reason"], rows)
-  Env.arguments = ["history", "divisions", "--rulings", "rulings"]
+  Env.arguments = session.arguments() + ["--rulings", "rulings"]
   Fs.files["rulings"] = copy sheet.text.bytes
   sheet.lines
 }

@@ -1,5 +1,6 @@
 // A plain model of the whole command, which says what the files hold and what has to be printed
-// for them. It shares no code with the program, and never compares names by their text.
+// for them. It shares no code with the program, and only compares names by their text once they're
+// shortened.
 import unicode
 
 // A twin's name is the first one's with this one difference.
@@ -55,6 +56,27 @@ fn printed(row: [Text]) -> List<Text> {
   cells
 }
 
+// What comes before and after the part of a division's name that's its own.
+table Title | before: Str        | after: Str {
+  bare      | ""                 | ""
+  bill      | "Finance Bill: "   | ""
+  question  | ""                 | " Third Reading"
+  both      | "Ways and Means: " | " New Clause 12"
+}
+
+type NameWidth = Int where 9 <= it <= 60
+
+// Each character is kept or dropped together with the code that it's printed as.
+fn shortened(name: Str, width: Int) -> Text {
+  pieces = printed(name.char_list().map(char => "{char}"))
+  if unicode.display_width(pieces.join("")) <= width { return pieces.join("") }
+
+  var beginning = copy pieces, end = copy pieces
+  while 2 * unicode.display_width(beginning.join("")) > width - 2 { _ = beginning.pop() }
+  while 2 * unicode.display_width(end.join("")) > width - 3 { _ = end.remove(0) }
+  "{beginning.join("")}...{end.join("")}"
+}
+
 type Place = island | twin | north
 type Person = sion | twin
 type Motion = budget | twin | ninth
@@ -77,6 +99,8 @@ pub data Session {
   seat_twist: Twist,
   member_twist: Twist,
   division_twist: Twist,
+  title: Title,
+  name_width: NameWidth?,
   opening: [Standing; 3],  // How each place stands before the events.
   events: List<Event>,
   days: [Day; 3],  // When each motion is put.
@@ -99,11 +123,31 @@ fn Session.member(self, person: Person) -> Text {
 }
 
 fn Session.division(self, motion: Motion) -> Text {
-  match motion {
+  own: Text = match motion {
     :budget => "Môn Bill"
     :twin => @division_twist.of("Môn Bill")
     :ninth => "9"
   }
+
+  "{@title.before}{own}{@title.after}"
+}
+
+// Returns what the Division column has for one of the session's motions. No name here has dots of
+// its own, so only two short forms can look the same.
+fn Session.label(self, motion: Motion, motions: [Motion]) -> Text {
+  width = @name_width else return @division(motion)
+  short = shortened(@division(motion), width)
+  alike = motions.count(other => {
+    other_short = shortened(@division(other), width)
+    other_short.words().list() == short.words().list()
+  })
+
+  if alike > 1 { @division(motion) } else { short }
+}
+
+pub fn Session.arguments(self) -> List<Text> {
+  width = @name_width else return ["history", "divisions"]
+  ["history", "divisions", "--name-width", "{width}"]
 }
 
 // Returns false, and changes nothing, if the event couldn't happen.
@@ -246,8 +290,8 @@ fn Session.motions(self) -> List<Motion> {
   motions
 }
 
-fn Session.vote_cells(self, mark: Mark, line: Int) -> List<Text> {
-  [@division(mark.motion), "{line}", @seat(mark.place), @member(mark.person), mark.way.name]
+fn Session.vote_cells(self, label: Str, mark: Mark, line: Int) -> List<Text> {
+  [label, "{line}", @seat(mark.place), @member(mark.person), mark.way.name]
 }
 
 // `lines` has the line of each mark in the division lists.
@@ -263,7 +307,8 @@ fn Session.tables(self, motions: [Motion], lines: [Int], ruled_lines: [Int]) -> 
     day = @days[Int(motion)]
     (seats, _) = replay(@possible_events(), day)
     columns = Place.all.map(place => @column(motion, place, seats[Int(place)]))
-    var row: List<Text> = [@division(motion), dates[day]]
+    label = @label(motion, motions)
+    var row: List<Text> = [label, dates[day]]
     for wanted in ["aye", "no", "abstain", "absent", "vacant"] {
       row.push("{columns.count(column => column == wanted)}")
     }
@@ -274,7 +319,7 @@ fn Session.tables(self, motions: [Motion], lines: [Int], ruled_lines: [Int]) -> 
     for at, mark in @marks {
       if mark.motion != motion or ruled_lines.has(lines[at]) { continue }
       if @problem(at, seats[Int(mark.place)], lines) is some(problem) {
-        anomalies.push(printed(@vote_cells(mark, lines[at]) + [problem]))
+        anomalies.push(printed(@vote_cells(label, mark, lines[at]) + [problem]))
       }
     }
   }
@@ -374,7 +419,8 @@ pub fn Session.ruled_report(self, lines: [Int], rulings: [Ruling]) -> Text {
           none => if ruling.verdict == :strike { "struck" } else { "upheld" }
         }
 
-        rows.push(printed(@vote_cells(mark, lines[at]) + [outcome, "Minute, item {lines[at]}"]))
+        cells = @vote_cells(@label(motion, @motions()), mark, lines[at])
+        rows.push(printed(cells + [outcome, "Minute, item {lines[at]}"]))
       }
     }
   }
