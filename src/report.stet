@@ -1,6 +1,6 @@
 // Lays out the official tally, and the anomalies and the rulings below it.
 import divisions { Vote }
-import names { spell_out }
+import names { appearance, spell_out }
 import rulings { Decision, Ruling }
 import unicode
 import tally/anomalies { Anomaly, Fault }
@@ -20,6 +20,25 @@ const max_column_width = 200
 pub type Entry { name: Text, outcome: read Outcome }
 
 pub fn name_divisions(outcomes: [Outcome], name_width: names.Width?) -> List<Entry> {
+  // The width changes nothing but names, and no division is added, dropped or moved.
+  claim result.size == outcomes.size
+  claim every at, outcome in outcomes { identical(result[at].outcome, outcome) }
+
+  // A name is whole if there's no width, or if it looks the same as another division's.
+  claim every at, entry in result {
+    if name_width is none or any other, rival in result {
+      other != at and appearance(rival.name) == appearance(entry.name)
+    } {
+      entry.name == spell_out(outcomes[at].division)
+    }
+  }
+
+  claim if name_width is some(width) {
+    every at, name in names.fit(outcomes.map(outcome => outcome.division[..]), width) {
+      result[at].name == name
+    }
+  }
+
   printed = if name_width is some(width) {
     names.fit(outcomes.map(outcome => outcome.division[..]), width)
   } else {
@@ -60,6 +79,8 @@ fn tally_table(entries: [Entry]) -> Text {
 }
 
 fn tally_row(entry: Entry) -> List<Text> {
+  claim result.first() == entry.name
+
   tally = entry.outcome.tally
   [
     entry.name,
@@ -90,6 +111,7 @@ fn anomaly_table(entries: [Entry]) -> Text {
 }
 
 fn anomaly_rows(entry: Entry) -> List<List<Text>> {
+  claim every row in result { row.first() == entry.name }
   claim result.size == entry.outcome.anomalies.size
   claim every at, anomaly in entry.outcome.anomalies {
     result[at] == anomaly_row(entry.name, anomaly)
@@ -134,6 +156,8 @@ fn ruling_table(entries: [Entry]) -> Text {
 }
 
 fn ruling_rows(entry: Entry) -> List<List<Text>> {
+  claim every row in result { row.first() == entry.name }
+
   // Each ruling has just one row.
   claim is_permutation(
     result,

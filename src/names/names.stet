@@ -75,11 +75,30 @@ pub type Width = Int where 9 <= it <= 200
 // Spells out each name, and shortens those that are too wide. A name stays whole if its short form
 // would look the same as another in the result, since a reader couldn't tell them apart.
 pub fn fit(names: [Str], width: Width) -> List<Text> {
+  claim result.size == names.size
+
+  // Each name is shortened, unless its short form looks like another's short or whole form.
+  claim every at, name in names {
+    result[at] == shorten(spell_out(name), width)
+      or (result[at] == spell_out(name) and could_be_mistaken(names, at, width))
+  }
+
+  // Shortening never makes two names look the same.
+  claim every at in 0..names.size {
+    if has_lookalike(result, at) { result[at] == spell_out(names[at]) }
+  }
+
   whole = names.map(name => spell_out(name))
   var fitted = whole.map(name => shorten(name, width))
 
   // A name that's made whole again may look like another's short form, so this can take rounds.
   loop {
+    invariant fitted.size == names.size
+    invariant every at, name in names {
+      fitted[at] == shorten(spell_out(name), width)
+        or (fitted[at] == spell_out(name) and could_be_mistaken(names, at, width))
+    }
+
     is_shared = have_lookalikes(fitted)
     restored = List.filled_by(names.size, at => if is_shared[at] { whole[at] } else { fitted[at] })
     if restored == fitted { return fitted }
@@ -87,10 +106,39 @@ pub fn fit(names: [Str], width: Width) -> List<Text> {
   }
 }
 
-// Says of each name whether another looks the same.
+spec fn could_be_mistaken(names: [Str], at: Size, width: Width) -> Bool {
+  at < names.size and any other, name in names {
+    other != at
+      and (appearance(shorten(spell_out(names[at]), width))
+          == appearance(shorten(spell_out(name), width))
+        or appearance(shorten(spell_out(names[at]), width)) == appearance(spell_out(name)))
+  }
+}
+
+pub spec fn has_lookalike(names: [Text], at: Size) -> Bool {
+  at < names.size
+    and any other, name in names { other != at and appearance(name) == appearance(names[at]) }
+}
+
 fn have_lookalikes(names: [Text]) -> List<Bool> {
+  claim result.size == names.size
+  claim every at in 0..names.size { result[at] == has_lookalike(names, at) }
+
   var is_shared = List.filled(names.size, false), positions = Map<Text, Size>()
   for at, name in names {
+    invariant is_shared.size == names.size
+    invariant every done in 0..at { positions.has(appearance(names[done])) }
+    invariant every seen, done in positions { done < at and appearance(names[done]) == seen }
+    invariant every done in 0..at {
+      if positions.get(appearance(names[done])) is some(earliest) and earliest != done {
+        is_shared[done] and is_shared[earliest]
+      }
+    }
+
+    invariant every other in 0..names.size {
+      if is_shared[other] { has_lookalike(names, other) }
+    }
+
     first = positions.get_or_insert(appearance(name), at)
     if first != at {
       is_shared[first] = true
@@ -105,6 +153,8 @@ const ellipsis = "..."
 
 // Leaves out the middle of a name that's wider than `width`. It has to be spelled out already.
 fn shorten(spelled: Str, width: Width) -> Text {
+  claim if unicode.display_width(spelled) <= width { result == spelled }
+
   if unicode.display_width(spelled) <= width { return spelled }
 
   room = width - ellipsis.size
