@@ -44,6 +44,7 @@
   just its own row out of line.
 - `--name-width N`, from 9 to 200, prints a division's name that's wider than N as its beginning,
   `...` and its end. They get half of N - 3 columns each, and the beginning gets the odd one.
+- A width may be written as `024` or `+24`, but not as `24.0`.
 - A name is cut as it's printed, and never inside a code or what a reader sees as one character, such
   as a flag or a letter with its marks. An accent that's printed as a code is a piece by itself.
 - Shortened names are compared as they're printed, so two that differ by a code don't look the same,

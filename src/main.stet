@@ -19,7 +19,7 @@ data Options {
   history: cli.File,  // a CSV file of seat changes: date,change,seat,holder,into
   divisions: cli.File,  // a CSV file of votes: division,date,seat,member,vote
   rulings: cli.File?,  // a CSV file of the clerks' rulings: division,line,ruling,seat,member,reason
-  name_width: names.Width?,  // shorten divisions' names to N columns, from 9 to 200
+  name_width: names.Width?,  // shorten each division's name to N columns
 }
 
 Options is cli.Cli {

@@ -774,9 +774,10 @@ test "a shortened name's wide characters aren't split" {
 }
 
 test "a width has to be a whole number from 9 to 200" {
-  width = each("8", "201", "0", "-24", "24.5", "2e1", "0x18", "2_4", "wide", "", "9".repeat(30))
+  width =
+    each("8", "201", "0", "-24", "24.5", "24.0", "2e1", "0x18", "2_4", "wide", "", "9".repeat(30))
   expect run_with_width(width, long_named_votes) == 2 and Stdout.out.is_empty()
-  expect run_with_width("200", long_named_votes) == 0
+  expect run_with_width(each("9", "200", "024", "+24"), long_named_votes) == 0
 }
 
 test "a ruling can't give its division's short name" {
