@@ -60,3 +60,45 @@ Each of these exits with 0 and gives no warning. None breaks a written rule.
 - Size: 2 million anomalies (5 s), 650,000 amendments (3 s), 1.4 million changes (3 s), 200,000
   seats, 16,000 columns and a name of a million characters (each under 1 s), and 50,000 divisions of
   650 seats (24 s).
+
+## 2027-01-07, of abd32c9
+A second look, at what the review above left out, on the release build. No new bug was found. The
+code hasn't changed, so the two bugs above are still open.
+
+### For the owner to decide
+Each of these exits with 0, and none breaks a written rule. The worst is first.
+- **A Hebrew or Arabic name shows its division's counts under the wrong headings.** Name a division
+  `תקציב` or `Bill: الميزانية`, and give it 3 ayes and 1 no on the example's roll. The report's bytes
+  are right, but a viewer that handles right-to-left text mirrors the rest of the row. Drawn with
+  Pango, which GTK's editors use, it has 0 at Ayes, 1 under Abstentions and 3 at Absences. Such seats
+  and members put an anomaly's cells out of order too. Should the report be safe to print with these
+  names, even if that takes invisible direction marks?
+- **A seat whose holder is written as `Vacant` or `-` is counted as absent.** With
+  `2026-01-05,create,B,Vacant,` in the history, B is an absence in every division, with no anomaly.
+  Only a blank holder means a vacancy, and a Braille blank (U+2800) doesn't count as one. Should the
+  usual placeholders be refused?
+- **Two divisions on the same question and day become one.** Since clerks name a division by its
+  question, a second `Closure` that day joins the first. A member who changed sides abstains, and one
+  who voted in either is counted. Each who voted in both gets an anomaly, but there's just one tally.
+- **An upheld vote reads as if it had counted.** On the example, `3,14,uphold,,,The no is right`
+  prints Ada Quill's `no` as `upheld`, and takes away her anomaly. Division 3 still has 0 noes, and
+  nothing in the report now says that she's counted as abstaining. Should the row keep its problem?
+- **More names that look alike split a division,** with no warning: `Office` and `Oﬃce` with the
+  ligature that a PDF gives, `Bill-1` with a plain and a no-break hyphen, and Thai `ทำ` typed as
+  U+0E33 or as U+0E4D U+0E32. README.md's rule allows it, as it does the curly apostrophe above.
+
+### Tried, with nothing else found
+- Every Unicode character but CR, LF, the comma and the quote: alone as a holder, at both ends of a
+  seat and a member in both files, and in a name that's shortened. No file or roll was refused, and
+  the two files always agreed on a name.
+- 4,000 cells of quotes, commas and odd spaces, which the Go and Stet readers accepted or refused
+  alike, and 4,000 damaged copies of the example. None panicked, or printed a report and then failed.
+- Extra columns that resemble `vote`, unquoted commas, names such as `NULL`, `#1` and `=1+1`, control
+  characters, and years from 0000 to 9999. A ruling's line `14.000` is refused, with a message,
+  though `14.00` and `14.0000` are read as 14.
+- Empty, missing and misspelled options. The program run through a link, from the PATH, from an odd
+  folder, with no environment, with closed streams, and 60 times at once. A run that was paused for
+  15 s while it wrote to a full, non-blocking pipe lost nothing.
+- Size: 1.3 million votes with Vietnamese or Korean names (under 3 s), a history of 600 MB (2 s),
+  5,000 divisions after 22 boundary reviews of 650 seats (6 s), and 300,000 strikes on one holder,
+  100,000 names that shorten alike and 200,000 accents on one letter (each under 1 s).
