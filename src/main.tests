@@ -820,6 +820,31 @@ test "divisions that would share a short name stay whole, even in a table that h
     """
 }
 
+test "an option that's given twice is refused, in any form and anywhere on the command line" {
+  Fs.files["first"] = concat([
+    rulings_header,
+    "3,14,strike,,,Ticked in error\n",
+    "3,12,amend,Eastmoor,Cerys Vane,The sheet had the old seat\n",
+  ])
+
+  Fs.files["second"] = concat([rulings_header, "2,7,uphold,,,Had resigned\n"])
+  (option, earlier, later) = each(
+    ("--rulings", "first", "second"),
+    ("--rulings", "first", "first"),
+    ("--rulings", "missing", "second"),
+    ("--name-width", "20", "24"),
+    ("--name-width", "20", "20"),
+    ("--name-width", "abc", "20"),
+  )
+
+  once = "{option}{each(" ", "=")}{earlier}"
+  again = "{option}{each(" ", "=")}{later}"
+  command = each("history divisions {once} {again}", "{once} history {again} divisions")
+  Env.arguments = command.words().map(word => "{word}")
+  expect main() == 2 and Stdout.out.is_empty()
+  expect Log.lines.size == 1 and Log.lines[0].contains(option)
+}
+
 type Piece = char(Char) | odd(OddPiece)
 
 table OddPiece   | text: Str {
