@@ -30,8 +30,10 @@
     on that vote itself is still printed.
 12. `--name-width` changes no count, and doesn't add, drop or reorder a row.
 13. A division is printed under the same name in every table.
+14. When a tally is printed, no file or option on the command line was passed over.
 
 ## Other rules
+- `--help` prints the help and exits with 0 as soon as it's reached, even if it's given again.
 - Seats, members and divisions are matched by their exact spelling, apart from spaces and tabs at
   either end. A vote under a misspelled name is an anomaly, and leaves the holder absent.
 - Two spellings of a division that look the same refuse the lists, whatever their dates. The message

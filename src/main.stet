@@ -154,7 +154,7 @@ fn rejection(rejected: roll.Rejected) -> Failure {
 }
 
 fn main() -> u8 {
-  options = cli.read<Options>("tally") catch e { return cli.report(e) }
+  options = cli.read<Options>("tally", reject_repeats: true) catch e { return cli.report(e) }
   run(options) catch failure {
     return io.report(failure.cause.exit_code, "tally: {system.unquoted_line(failure.describe())}")
   }
