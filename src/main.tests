@@ -71,6 +71,48 @@ test "a seat whose holder's cell looks blank is vacant, and not absent" {
     """
 }
 
+test "a holder that only stands for a vacancy refuses the history" {
+  (rows, line, holder) = each(
+    ("2026-01-05,create,Isles,Vacant,\n", 9, "Vacant"),
+    ("2026-01-05,create,Isles,(Vacant),\n", 9, "(Vacant)"),
+    ("2026-01-05,create,Isles,,\n2026-03-19,fill,Isles,-,\n", 10, "-"),
+    ("2026-05-01,vacate,Harbour,VACANT,\n", 9, "VACANT"),
+  )
+
+  Env.arguments = ["history", "divisions"]
+  Fs.files["history"].extend(rows)
+  expect main() == 1 and Stdout.out.is_empty()
+  expect Log.lines == [
+    "tally: history: line {line}: the holder can't be \"{holder}\": "
+      + "a vacancy is written as create or vacate, with the holder left blank",
+  ]
+}
+
+test "a seat or a voter may be called Vacant, and a holder may be a number or Ann Vacant" {
+  history = """
+    date,change,seat,holder,into
+    2026-01-05,create,Vacant,Ann Vacant,
+    2026-01-05,create,Harbour,,
+    2026-01-05,create,Eastmoor,17,
+    """
+
+  votes = """
+    1,2026-01-20,Vacant,Ann Vacant,aye
+    1,2026-01-20,Harbour,Vacant,no
+    """
+
+  expect run_on(history, header + votes) == 0
+  expect Stdout.out == """
+    Division  Date        Ayes  Noes  Abstentions  Absences  Vacancies  Seats
+    1         2026-01-20     1     0            0         1          1      3
+
+    1 anomaly:
+    Division  Line  Seat     Member  Vote  Problem
+    1            3  Harbour  Vacant  no    not counted: the seat was vacant
+
+    """
+}
+
 test "a seat or a division whose name looks blank refuses its file" {
   Env.arguments = ["history", "divisions"]
   (name, row, message) = each(
