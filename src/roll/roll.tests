@@ -2,6 +2,7 @@
 import glue
 import names
 import sim
+import unicode
 
 const history = """
   date,change,seat,holder,into
@@ -61,26 +62,86 @@ test "a roll is rejected just while two of its seats look the same, whoever hold
   expect Roll.on(book, day("2026-04-01")).seats.size == 3
 }
 
-test "the keeper leaves a seat vacant just when its holder looks blank, for every character" {
+const header = "date,change,seat,holder,into\n"
+
+fn creation(seat: Str, holder: Str) -> Text {
+  "2026-01-05,create,{seat},\"{holder.replace("\"", "\"\"")}\",\n"
+}
+
+fn expect_no_name(rows: Str, line: Int, holder: Str) {
+  expect Book.load(header + rows) fails glue.LibraryError {
+    message: "line {line}: the holder can't be \"{holder}\": "
+      + "a vacancy is written as create or vacate, with the holder left blank",
+  }
+}
+
+// Go's tables may be from an older Unicode than these, and have to agree with them all the same.
+test "every character, as a holder, is a vacancy if it looks blank, and else a name or refused" {
   set_time_limit(120s)
   plane = each(0..=16)
-  var holders = List<Text>(), rows = "date,change,seat,holder,into\n"
+  var holders = List<Text>(), rows = copy header
   for code in (plane << 16)..((plane + 1) << 16) {
     char = Char.of(u32(code)) else continue
     holder = "{char}"
-    row = "2026-01-05,create,{code},\"{holder.replace("\"", "\"\"")}\",\n"
+    row = creation("{code}", holder)
     if char is '\n' | '\r' {
       expect Book.load(rows + row) fails glue.LibraryError { .. }
-      continue
+    } else if names.looks_blank(holder) or unicode.is_letter(char) or unicode.is_digit(char) {
+      rows += row
+      holders.push(holder)
+    } else {
+      expect_no_name(row, 2, holder)
     }
-
-    rows += row
-    holders.push(holder)
   }
 
   seats = Book.load(rows).seats_on(day("2026-01-05"))
   expect seats.size == holders.size
   for at, holder in holders {
     expect seats[at].holder == if names.looks_blank(holder) { none } else { some(holder) }
+  }
+}
+
+// What may stand between the letters of a holder's cell, and whether it's a letter or a digit that
+// can be seen.
+table Filler    | text: Str   | is_part_of_a_name: Bool {
+  nothing       | ""          | false
+  space         | " "         | false
+  dash          | "\u{2014}"  | false
+  bracket       | "("         | false
+  quote         | "\""        | false
+  soft_hyphen   | "\u{ad}"    | false
+  hangul_filler | "\u{3164}"  | false
+  braille_blank | "\u{2800}"  | false
+  underline     | "\u{332}"   | false
+  latin         | "e"         | true
+  han           | "\u{7a7a}"  | true
+  digit         | "\u{667}"   | true
+  garay         | "\u{10d70}" | true
+}
+
+test "a holder is refused just if it has no letters or digits, or they spell vacant" (
+  fillers: [Filler; 7],
+  is_capital: [Bool; 6],
+) {
+  word = each("vacant", "vacan", "")
+  var holder = "[{fillers[6].text}", has_more = fillers[6].is_part_of_a_name
+  for at, letter in word.char_list() {
+    holder += if is_capital[at] { "{letter}".upper_ascii() } else { "{letter}" }
+    holder += fillers[at].text
+    has_more = has_more or fillers[at].is_part_of_a_name
+  }
+
+  holder += "]"
+  row = creation("-", holder)
+  rows = if each(true, false) {
+    "\n" + row
+  } else {
+    creation("-", "") + row.replace("create", "fill")
+  }
+
+  if word == "vacan" or has_more {
+    expect Book.load(header + rows).seats_on(day("2026-01-05")) == [held("-", holder)]
+  } else {
+    expect_no_name(rows, 3, holder)
   }
 }
