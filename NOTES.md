@@ -56,6 +56,8 @@
 - Lines end in LF or CR LF. Any other CR, or a quote that's still open at the end of its line, is a
   line break in a cell. In any column or in the header, it refuses the file with exit code 1, and the
   message gives the line where the cell begins.
+- In a history's holder, a letter or a digit is one of Unicode's letters or decimal digits that can
+  be seen. So `½` is refused, and so is `Vacant` with a Hangul filler or a separate accent in it.
 - Two seats may have holders whose names are or look the same, since they may be different people.
 - A holder's vote that's recorded twice in the same way counts once, and the repeat is an anomaly.
 - A holder who is recorded in two ways in one division abstains, and the clerks get an anomaly.

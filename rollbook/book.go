@@ -104,6 +104,9 @@ func (c Change) checkFields() error {
 		return errors.New("the change must be create, vacate, fill or merge")
 	case c.Seat == "":
 		return errors.New("the seat can't be blank")
+	case c.Holder != "" && isPlaceholder(c.Holder):
+		return fmt.Errorf(`the holder can't be "%s": `+
+			"a vacancy is written as create or vacate, with the holder left blank", c.Holder)
 	case c.Kind == Fill && c.Holder == "":
 		return errors.New("fill needs a holder")
 	case (c.Kind == Vacate || c.Kind == Merge) && c.Holder != "":
