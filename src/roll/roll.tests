@@ -79,26 +79,32 @@ fn expect_no_name(rows: Str, line: Int, holder: Str) {
 test "every character, as a holder, is a vacancy if it looks blank, and else a name or refused" {
   set_time_limit(120s)
   plane = each(0..=16)
-  var holders = List<Text>(), rows = copy header
+  var seats = List<Seat>(), rows = copy header, unassigned = "-"
   for code in (plane << 16)..((plane + 1) << 16) {
     char = Char.of(u32(code)) else continue
-    holder = "{char}"
-    row = creation("{code}", holder)
+    cell = "{char}"
+    row = creation("{code}", cell)
     if char is '\n' | '\r' {
       expect Book.load(rows + row) fails glue.LibraryError { .. }
-    } else if names.looks_blank(holder) or unicode.is_letter(char) or unicode.is_digit(char) {
+    } else if names.looks_blank(cell) {
       rows += row
-      holders.push(holder)
+      seats.push(Seat { name: "{code}", holder: none })
+    } else if unicode.is_letter(char) or unicode.is_digit(char) {
+      rows += row
+      seats.push(held("{code}", cell))
+    } else if unicode.is_printable(char) {
+      expect_no_name(row, 2, cell)
     } else {
-      expect_no_name(row, 2, holder)
+      // These are too many to load one at a time. Each can name a seat, so it isn't blank, and all
+      // of them together are refused as a holder, so none is a letter.
+      rows += creation(cell, "")
+      seats.push(Seat { name: cell, holder: none })
+      unassigned += cell
     }
   }
 
-  seats = Book.load(rows).seats_on(day("2026-01-05"))
-  expect seats.size == holders.size
-  for at, holder in holders {
-    expect seats[at].holder == if names.looks_blank(holder) { none } else { some(holder) }
-  }
+  expect_no_name(creation("North", unassigned), 2, unassigned)
+  expect Book.load(rows).seats_on(day("2026-01-05")) == seats
 }
 
 // What may stand between the letters of a holder's cell, and whether it's a letter or a digit that
