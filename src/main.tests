@@ -542,11 +542,46 @@ test "a struck vote lets the next one count, and an upheld one counts as it did"
     1            4  Northgate  Ada Quill  no    not counted again: repeats line 3
 
     4 rulings:
-    Division  Line  Seat       Member      Vote  Ruling  Reason
-    1            2  Northgate  Ada Quill   aye   struck  Ticked in error
-    1            6  Harbour    Ben Okoro   no    upheld  Went through both lobbies
-    1            8  Eastmoor   Cerys Vane  no    struck  Ticked in error
-    1            9  Westmoor   Dev Roa     no    upheld  No teller saw him
+    Division  Line  Seat       Member      Vote  Ruling                                                   Reason
+    1            2  Northgate  Ada Quill   aye   struck                                                   Ticked in error
+    1            6  Harbour    Ben Okoro   no    upheld (seat counted as abstaining: contradicts line 5)  Went through both lobbies
+    1            8  Eastmoor   Cerys Vane  no    struck                                                   Ticked in error
+    1            9  Westmoor   Dev Roa     no    upheld (not counted: the seat was held by Dev Rao)       No teller saw him
+
+    """
+}
+
+test "an upheld vote is printed with the problem that it has after the other rulings" {
+  decisions = """
+    3,14,uphold,,,The no is right
+    3,13,uphold,,,So is the aye
+    2,7,uphold,,,Had resigned
+    2,8,strike,,,Entered twice
+    2,9,uphold,,,The second entry stands
+    3,12,uphold,,,Seat abolished
+    """
+
+  Env.arguments = ["history", "divisions", "--rulings", "rulings"]
+  Fs.files["rulings"] = concat([rulings_header, decisions])
+  expect main() == 0
+  expect Stdout.out == """
+    Division  Date        Ayes  Noes  Abstentions  Absences  Vacancies  Seats
+    1         2026-01-20     2     1            1         0          0      4
+    2         2026-02-24     0     2            0         1          1      4
+    3         2026-04-14     1     0            1         1          0      3
+
+    1 anomaly:
+    Division  Line  Seat     Member     Vote  Problem
+    3           10  Harbour  Ben Okoro  no    not counted: the seat was held by Elin Marsh
+
+    6 rulings:
+    Division  Line  Seat       Member     Vote  Ruling                                                    Reason
+    2            7  Harbour    Ben Okoro  aye   upheld (not counted: the seat was vacant)                 Had resigned
+    2            8  Westmoor   Dev Rao    no    struck                                                    Entered twice
+    2            9  Westmoor   Dev Rao    no    upheld                                                    The second entry stands
+    3           12  Westmoor   Dev Rao    aye   upheld (not counted: the seat wasn't on the roll)         Seat abolished
+    3           13  Northgate  Ada Quill  aye   upheld                                                    So is the aye
+    3           14  Northgate  Ada Quill  no    upheld (seat counted as abstaining: contradicts line 13)  The no is right
 
     """
 }
