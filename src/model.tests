@@ -401,6 +401,14 @@ pub fn Session.is_last_at_fault(self, rulings: [Ruling]) -> Bool {
   @is_own(mark) and (written == 1 or struck == written)
 }
 
+// Returns the Ruling cell of the upheld mark at a line. The session is as the rulings leave it.
+fn Session.upheld(self, line: Int, lines: [Int]) -> Text {
+  at = lines.find(line) else panic("an upheld mark is kept")
+  (seats, _) = replay(@possible_events(), @days[Int(@marks[at].motion)])
+  problem = @problem(at, seats[Int(@marks[at].place)], lines) else return "upheld"
+  "upheld ({problem})"
+}
+
 pub fn Session.ruled_report(self, lines: [Int], rulings: [Ruling]) -> Text {
   var after = Session { ..self, marks: [] }, lines_after = List<Int>()
   for at, mark in @marks {
@@ -416,7 +424,8 @@ pub fn Session.ruled_report(self, lines: [Int], rulings: [Ruling]) -> Text {
       if mark.motion == motion and rulings.first_where(ruling => ruling.at == at) is some(ruling) {
         outcome: Text = match @amended(ruling) {
           some(read_as) => "read as {@member(read_as.person)} for {@seat(read_as.place)}"
-          none => if ruling.verdict == :strike { "struck" } else { "upheld" }
+          none if ruling.verdict == :strike => "struck"
+          none => after.upheld(lines[at], lines_after)
         }
 
         cells = @vote_cells(@label(motion, @motions()), mark, lines[at])
