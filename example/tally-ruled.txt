@@ -9,7 +9,7 @@ Division  Line  Seat      Member     Vote  Problem
 3           10  Harbour   Ben Okoro  no    not counted: the seat was held by Elin Marsh
 
 3 rulings:
-Division  Line  Seat       Member     Vote  Ruling                           Reason
-2            7  Harbour    Ben Okoro  aye   upheld                           Had resigned
-3           12  Westmoor   Dev Rao    aye   read as Cerys Vane for Eastmoor  The sheet had the old seat
-3           14  Northgate  Ada Quill  no    struck                           Ticked in error
+Division  Line  Seat       Member     Vote  Ruling                                     Reason
+2            7  Harbour    Ben Okoro  aye   upheld (not counted: the seat was vacant)  Had resigned
+3           12  Westmoor   Dev Rao    aye   read as Cerys Vane for Eastmoor            The sheet had the old seat
+3           14  Northgate  Ada Quill  no    struck                                     Ticked in error

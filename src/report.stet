@@ -1,7 +1,7 @@
 // Lays out the official tally, and the anomalies and the rulings below it.
 import divisions { Vote }
 import names { appearance, spell_out }
-import rulings { Decision, Ruling }
+import rulings { Decision }
 import unicode
 import tally/anomalies { Anomaly, Fault }
 import tally/session { Outcome }
@@ -159,25 +159,22 @@ fn ruling_rows(entry: Entry) -> List<List<Text>> {
   claim every row in result { row.first() == entry.name }
 
   // Each ruling has just one row.
-  claim is_permutation(
-    result,
-    entry.outcome.rulings.keys()
-      .map(vote => ruling_row(entry.name, vote, entry.outcome.rulings[vote])),
-  )
+  claim is_permutation(result, entry.outcome.rulings.keys().map(vote => ruling_row(entry, vote)))
 
-  votes = entry.outcome.rulings.keys().sorted_by(vote => vote.line)
-  votes.map(vote => ruling_row(entry.name, vote, entry.outcome.rulings[vote]))
+  entry.outcome.rulings.keys().sorted_by(vote => vote.line).map(vote => ruling_row(entry, vote))
 }
 
-fn ruling_row(division: Str, vote: Vote, ruling: Ruling) -> List<Text> {
-  vote_cells(division, vote) + [describe_decision(ruling.decision), spell_out(ruling.reason)]
+fn ruling_row(entry: Entry, vote: Vote) -> List<Text> {
+  ruling = entry.outcome.rulings[vote]
+  decision = describe_decision(ruling.decision, entry.outcome.upheld_faults.get(vote))
+  vote_cells(entry.name, vote) + [decision, spell_out(ruling.reason)]
 }
 
-fn describe_decision(decision: Decision) -> Text {
+fn describe_decision(decision: Decision, fault: Fault?) -> Text {
   match decision {
     :strike => "struck"
     :amend(seat, member) => "read as {spell_out(member)} for {spell_out(seat)}"
-    :uphold => "upheld"
+    :uphold => if fault is some(problem) { "upheld ({describe(problem)})" } else { "upheld" }
   }
 }
 

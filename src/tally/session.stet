@@ -7,7 +7,7 @@ import roll { Roll }
 import rulings { Rulings }
 import time
 import roll/keeper { Book }
-import ./anomalies { Anomaly, is_holders_own, is_irregular, is_same_voter }
+import ./anomalies { Anomaly, Fault, is_holders_own, is_irregular, is_same_voter }
 import ./review { counted_as, is_struck }
 import ./tally { Tally }
 
@@ -17,6 +17,7 @@ pub data Outcome {
   tally: Tally,
   anomalies: List<Anomaly>,
   rulings: Rulings = Map(),
+  upheld_faults: Map<Vote, Fault> = Map(),  // These are left out of `anomalies`.
 }
 
 // One rejected roll fails the session, so that it can't be published with a division missing.
@@ -121,6 +122,17 @@ fn ruled_outcome(division: Division, ruled: Rulings, roll: Roll) -> Outcome fail
     fails
   }
 
+  // An anomaly with a ruling keeps its fault, and no other vote is given one.
+  claim if review.apply(division, ruled, roll) returns after {
+    succeeds
+      and (every anomaly in anomalies.find(after, roll) {
+        if ruled.has(anomaly.vote) { result.upheld_faults.has(anomaly.vote) }
+      })
+      and every vote, fault in result.upheld_faults {
+        anomalies.find(after, roll).has(Anomaly { vote, fault })
+      }
+  }
+
   // No anomaly drops out unless it has a ruling, or strikes have made it its holder's first vote.
   claim if succeeds {
     every at, vote in division.votes {
@@ -145,12 +157,19 @@ fn ruled_outcome(division: Division, ruled: Rulings, roll: Roll) -> Outcome fail
     stays_irregular(division.votes, counted.votes, at, ruled, roll)
   }
 
+  found = anomalies.find(counted, roll)
+  var upheld_faults = Map<Vote, Fault>()
+  for anomaly in found {
+    if ruled.has(anomaly.vote) { upheld_faults[anomaly.vote] = anomaly.fault }
+  }
+
   Outcome {
     division: division.name,
     date: division.date,
     tally: Tally.of(counted, roll),
-    anomalies: anomalies.find(counted, roll).filter(anomaly => not ruled.has(anomaly.vote)),
+    anomalies: found.filter(anomaly => not ruled.has(anomaly.vote)),
     rulings: ruled,
+    upheld_faults,
   }
 }
 
