@@ -158,6 +158,42 @@ test "it's spelled out in a message too" {
     == ["tally: history: line 9: can't vacate Harbour<U+200B> on 2026-05-01: it isn't on the roll"]
 }
 
+test "only the characters that composing would change are codes, and not the rest of their names" {
+  history = """
+    date,change,seat,holder,into
+    2026-01-05,create,Север,Андрей Ким,
+    2026-01-05,create,Harbour,Ben Okoro,
+    """
+
+  votes = """
+    জাতী\u{9df} বাজেট,2026-01-20,Harbour,Ben Okoro,aye
+    Re\u{301}forme générale,2026-01-20,Север,Андреи\u{306} Ким,no
+    \u{fa19}社法案,2026-01-20,Север,Андрей Ким,aye
+    """
+
+  expect run_on(history, header + votes) == 0
+  expect Stdout.out == """
+    Division                  Date        Ayes  Noes  Abstentions  Absences  Vacancies  Seats
+    জাতী<U+09DF> বাজেট        2026-01-20     1     0            0         1          0      2
+    Re<U+0301>forme générale  2026-01-20     0     0            0         2          0      2
+    <U+FA19>社法案            2026-01-20     1     0            0         1          0      2
+
+    1 anomaly:
+    Division                  Line  Seat   Member              Vote  Problem
+    Re<U+0301>forme générale     3  Север  Андреи<U+0306> Ким  no    not counted: the seat was held by Андрей Ким
+
+    """
+}
+
+test "in a message, one name doesn't put another in codes" {
+  Fs.files["history"].extend("2026-01-05,create,Север,Андрей Ким,\n")
+  votes = "1,2026-01-20,Север,Ким,aye"
+  expect run_with_rulings(votes, "1,2,amend,,Андреи\u{306} Ким,Why") == 1
+  expect Log.lines == [
+    "tally: rulings: line 2: Север was held by Андрей Ким on 2026-01-20, and not by Андреи<U+0306> Ким",
+  ]
+}
+
 test "every anomaly of a long list is printed" {
   Env.arguments = ["history", "divisions"]
   var votes = "", rows = ""

@@ -53,8 +53,7 @@ test "a code is measured as it's printed, and is kept or left out whole" {
     ("Ynys Môn Harbour Bill: Clause\u{a0}3", 21, "Ynys Môn ...<U+00A0>3"),
     ("No\u{a0}1", 10, "No...1"),
     ("\u{200e}1\u{200e}", 9, "..."),
-    // The ô is still a code, though the accent that put the name in codes is left out.
-    ("Môn Bill: Sio\u{302}n's amendment", 21, "M<U+00F4>...amendment"),
+    ("Môn Bill: Sio\u{302}n's amendment", 21, "Môn Bill:...amendment"),
     ("Ynys Mo\u{302}n Harbour Bill", 17, "Ynys Mo...ur Bill"),
     ("<U+00A0> is in the title", 21, "<U+003C>U...the title"),
   )
