@@ -31,6 +31,8 @@
 12. `--name-width` changes no count, and doesn't add, drop or reorder a row.
 13. A division is printed under the same name in every table.
 14. When a tally is printed, no file or option on the command line was passed over.
+15. Two different spellings are never printed as the same text, and a letter that needs no code never
+    gets one.
 
 ## Other rules
 - `--help` prints the help and exits with 0 as soon as it's reached, even if it's given again.
@@ -41,7 +43,8 @@
 - Two seats that look the same only matter on a division's date. The message gives that date and
   both spellings.
 - In the report and in messages, a character that can't be seen is written as a code, such as
-  `<U+00A0>`, even where it belongs in the name. So is an accent that's typed apart from its letter.
+  `<U+00A0>`, even where it belongs in the name. A private-use or unassigned one counts as that.
+- Of two marks that composing would swap, the one that was typed later gets the code.
 - A name that's over 200 columns wide is printed whole, unless `--name-width` shortens it, and puts
   just its own row out of line.
 - `--name-width N`, from 9 to 200, prints a division's name that's wider than N as its beginning,

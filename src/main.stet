@@ -38,11 +38,9 @@ table Cause       | exit_code: u8 {
 
 type Failure { cause: Cause, message: Text, spellings: (Text, Text)? = none }
 
-// Each name is spelled out by itself, so that only the one with an accent typed apart is in codes.
 fn Failure.describe(self) -> Text {
-  message = names.spell_out(@message)
-  (earlier, later) = @spellings else return message
-  "{message}, as \"{names.spell_out(earlier)}\" and as \"{names.spell_out(later)}\""
+  (earlier, later) = @spellings else return names.spell_out(@message)
+  names.spell_out("{@message}, as \"{earlier}\" and as \"{later}\"")
 }
 
 fn read_text(file: cli.File) -> Text {

@@ -179,7 +179,7 @@ fn describe_decision(decision: Decision, fault: Fault?) -> Text {
 }
 
 // Columns past the end of `alignments` are aligned left. The cells' names have to be spelled out
-// already, each by itself, so that an accent typed apart in one doesn't put another in codes.
+// already.
 fn lay_out(rows: [List<Text>], alignments: [unicode.Align]) -> Text {
   widths = List.filled_by(rows[0].size, column => column_width(rows, column))
 

@@ -2,6 +2,7 @@
 pub module
 
 import unicode
+import ./composing { Composer }
 
 pub type Name = Text where not looks_blank(it), "can't be blank"
 
@@ -53,14 +54,15 @@ pub fn find_lookalikes(names: [Str]) -> (Size, Size)? {
 }
 
 // Writes each character that a reader couldn't make out as a code, such as <U+00A0>, since names
-// are matched by their exact spelling. An accent that's typed apart from its letter looks no
-// different, so a text that isn't in its composed form is spelled out in ASCII.
+// are matched by their exact spelling. That includes one that composing (NFC) would change, such as
+// an accent that's typed apart from its letter, which looks no different from the composed form.
 pub fn spell_out(text: Str) -> Text {
   is_composed = unicode.nfc(text) == text
-  var spelled = ""
+  var spelled = "", composer = Composer.new()
   for char in text.replace("<U+", "<U+003C>U+").chars {
+    is_changed = not is_composed and composer.add(char)
     if char is ' '..='~'
-        or (is_composed and unicode.is_printable(char) and not is_invisible(char)) {
+        or (not is_changed and unicode.is_printable(char) and not is_invisible(char)) {
       spelled.push_char(char)
     } else {
       spelled += "<U+{Int(char).hex(4).upper_ascii()}>"
