@@ -933,6 +933,74 @@ test "divisions that would share a short name stay whole, even in a table that h
     """
 }
 
+// These have names so that an editor doesn't mirror the rows below.
+const budget = "תקציב"
+const haifa = "חיפה"
+const dana = "דנה לוי"
+const dan = "דן כהן"
+const mizaniya = "الميزانية"
+const mistake = "خطأ"
+
+test "a cell with right-to-left text has a left-to-right mark at each end, in all three tables" {
+  history = """
+    date,change,seat,holder,into
+    2026-01-05,create,Northgate,Ada Quill,
+    2026-01-05,create,Harbour,Ben Okoro,
+    2026-01-05,create,{haifa},{dana},
+    """
+
+  votes = """
+    {budget},2026-01-20,Northgate,Ada Quill,aye
+    {budget},2026-01-20,Harbour,Ben Okoro,aye
+    {budget},2026-01-20,{haifa},{dan},no
+    Bill: {mizaniya},2026-01-20,Northgate,Ada Quill,no
+    Bill: {mizaniya},2026-01-20,Harbour,Ben Okor,aye
+    Tax {budget} Third Reading,2026-01-20,Harbour,Ben Okoro,no
+    """
+
+  Env.arguments = ["history", "divisions", "--rulings", "rulings", "--name-width", "12"]
+  Fs.files["history"] = copy history.bytes
+  Fs.files["divisions"] = concat([header, votes])
+  Fs.files["rulings"] = concat([rulings_header, "Bill: {mizaniya},6,amend,,Ben Okoro,{mistake}"])
+  expect main() == 0
+  expect Stdout.out == """
+    Division      Date        Ayes  Noes  Abstentions  Absences  Vacancies  Seats
+    \u{200e}{budget}\u{200e}         2026-01-20     2     0            0         1          0      3
+    \u{200e}Bill:...\u{627}\u{646}\u{64a}\u{629}\u{200e}  2026-01-20     1     1            0         1          0      3
+    \u{200e}Tax \u{5ea}...ding\u{200e}  2026-01-20     0     1            0         2          0      3
+
+    1 anomaly:
+    Division  Line  Seat  Member  Vote  Problem
+    \u{200e}{budget}\u{200e}        4  \u{200e}{haifa}\u{200e}  \u{200e}{dan}\u{200e}  no    \u{200e}not counted: the seat was held by {dana}\u{200e}
+
+    1 ruling:
+    Division      Line  Seat     Member    Vote  Ruling                         Reason
+    \u{200e}Bill:...\u{627}\u{646}\u{64a}\u{629}\u{200e}     6  Harbour  Ben Okor  aye   read as Ben Okoro for Harbour  \u{200e}{mistake}\u{200e}
+
+    """
+}
+
+test "a name gets no marks once its right-to-left text is cut out or in codes, or in a message" {
+  votes = """
+    Tax Bill {budget} Reading,2026-01-20,Harbour,Ben Okoro,aye
+    \u{fb2a}\u{200f},2026-01-20,Harbour,Ben Okoro,aye
+
+    """
+
+  expect run_with_width("16", votes) == 0
+  expect Stdout.out == """
+    Division          Date        Ayes  Noes  Abstentions  Absences  Vacancies  Seats
+    Tax Bil...eading  2026-01-20     1     0            0         2          0      3
+    <U+FB2A><U+200F>  2026-01-20     1     0            0         2          0      3
+
+    No anomalies.
+
+    """
+
+  expect run_with_width("16", votes, "{budget},2,strike,,,Why") == 1
+  expect Log.lines == ["tally: rulings: line 2: the lists have no division {budget}"]
+}
+
 test "an option that's given twice is refused, in any form and anywhere on the command line" {
   Fs.files["first"] = concat([
     rulings_header,
