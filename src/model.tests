@@ -17,7 +17,12 @@ pub table Twist    | looks_the_same: Bool {
   byte_order_mark  | true
   cyrillic         | false
   punctuation      | false
+  hebrew           | false
+  arabic_digit     | false
 }
+
+const alef = "\u{5d0}"
+const arabic_seven = "\u{667}"
 
 fn Twist.of(self, name: Str) -> Text {
   match self {
@@ -33,6 +38,8 @@ fn Twist.of(self, name: Str) -> Text {
     :byte_order_mark => "\u{feff}{name}"
     :cyrillic => name.replace("M", "\u{41c}").replace("a", "\u{430}")
     :punctuation => "#\"{name}\","
+    :hebrew => "{alef}{name}"
+    :arabic_digit => "{name} {arabic_seven}"
   }
 }
 
@@ -54,6 +61,25 @@ fn printed(row: [Text]) -> List<Text> {
   }
 
   cells
+}
+
+// A cell that could reorder its row gets its marks once it's measured, since they take no room.
+fn laid_out(rows: [List<Text>], right_aligned: [Int]) -> Text {
+  var text = ""
+  for row in rows {
+    var line = ""
+    for column, cell in row {
+      widest = rows.map(other => unicode.display_width(other[column])).max() else 0
+      padding = " ".repeat(widest - unicode.display_width(cell))
+      mark = if cell.contains(alef) or cell.contains(arabic_seven) { "\u{200e}" } else { "" }
+      marked = "{mark}{cell}{mark}"
+      line += if right_aligned.has(column) { "{padding}{marked}  " } else { "{marked}{padding}  " }
+    }
+
+    text += "{line.trim_end()}\n"
+  }
+
+  text
 }
 
 // What comes before and after the part of a division's name that's its own.
@@ -324,17 +350,8 @@ fn Session.tables(self, motions: [Motion], lines: [Int], ruled_lines: [Int]) -> 
     }
   }
 
-  top = unicode.format_table(tallies, [
-    :left,
-    :left,
-    :right,
-    :right,
-    :right,
-    :right,
-    :right,
-    :right,
-  ])
-  bottom = unicode.format_table(anomalies, [:left, :right])
+  top = laid_out(tallies, [2, 3, 4, 5, 6, 7])
+  bottom = laid_out(anomalies, [1])
   match anomalies.size - 1 {
     0 => "{top}\nNo anomalies.\n"
     1 => "{top}\n1 anomaly:\n{bottom}"
@@ -435,7 +452,7 @@ pub fn Session.ruled_report(self, lines: [Int], rulings: [Ruling]) -> Text {
   }
 
   top = after.tables(@motions(), lines_after, rulings.map(ruling => lines[ruling.at]))
-  bottom = unicode.format_table(rows, [:left, :right])
+  bottom = laid_out(rows, [1])
   match rulings.size {
     0 => "{top}\nNo rulings.\n"
     1 => "{top}\n1 ruling:\n{bottom}"
