@@ -33,6 +33,7 @@
 14. When a tally is printed, no file or option on the command line was passed over.
 15. Two different spellings are never printed as the same text, and a letter that needs no code never
     gets one.
+16. Whatever script a name is in, each cell of its row is displayed in the order of the headings.
 
 ## Other rules
 - `--help` prints the help and exits with 0 as soon as it's reached, even if it's given again.
@@ -45,6 +46,9 @@
 - In the report and in messages, a character that can't be seen is written as a code, such as
   `<U+00A0>`, even where it belongs in the name. A private-use or unassigned one counts as that.
 - Of two marks that composing would swap, the one that was typed later gets the code.
+- A cell gets left-to-right marks for a character of Unicode's bidirectional classes R, AL and AN.
+  That includes the Arabic decimal separator, but not the Persian digits (U+06F0 to U+06F9), an
+  Arabic comma or a vowel point by itself, none of which can reorder a row.
 - A name that's over 200 columns wide is printed whole, unless `--name-width` shortens it, and puts
   just its own row out of line.
 - `--name-width N`, from 9 to 200, prints a division's name that's wider than N as its beginning,

@@ -5,6 +5,7 @@ import rulings { Decision }
 import unicode
 import tally/anomalies { Anomaly, Fault }
 import tally/session { Outcome }
+import ./direction { hold_in_place }
 
 const anomaly_heading: List<Text> = ["Division", "Line", "Seat", "Member", "Vote", "Problem"]
 
@@ -186,8 +187,8 @@ fn lay_out(rows: [List<Text>], alignments: [unicode.Align]) -> Text {
   var text = ""
   for row in rows {
     cells = List.filled_by(row.size, column => match alignments.get(column) else :left {
-      :left => unicode.pad_end(row[column], widths[column])
-      :right => unicode.pad_start(row[column], widths[column])
+      :left => unicode.pad_end(hold_in_place(row[column]), widths[column])
+      :right => unicode.pad_start(hold_in_place(row[column]), widths[column])
     })
 
     text += "{cells.join("  ").trim_end()}\n"
