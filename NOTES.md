@@ -1,10 +1,7 @@
 # Notes
 
 ## Open questions
-- **What should `--name-width` do when it would print two divisions under the same name?** With 24,
-  `Finance Bill: Report Stage: New Clause 12` and `Finance Bill: Committee: New Clause 12` both come
-  to `Finance Bil... Clause 12`, which rule 8 forbids. Refusing the lists would drop every row, so
-  here just those names are printed whole, and the column is as wide as they are.
+None.
 
 ## Rules that must always hold
 1. Each division is tallied against the roll in force on its own date.
@@ -21,7 +18,8 @@
 7. When a tally is printed, every line below the header of each file, unless it's empty, was read
    as one row of its own.
 8. No printed tally has two divisions whose names look the same, or comes from a roll with two seats
-   whose names look the same. README.md says which names do. That goes for shortened names too.
+   whose names look the same. README.md says which names do. That goes for shortened names too: those
+   that would be shortened alike stay whole, and widen the column.
 9. No ruling changes the column of a holder whom the tellers recorded in just one way, or makes
    anyone absent.
 10. Every ruling is printed exactly once. No anomaly leaves the report without a ruling on it, or a
@@ -55,7 +53,7 @@
   `...` and its end. They get half of N - 3 columns each, and the beginning gets the odd one.
 - A width may be written as `024` or `+24`, but not as `24.0`.
 - A name is cut as it's printed, and never inside a code or what a reader sees as one character, such
-  as a flag or a letter with its marks. An accent that's printed as a code is a piece by itself.
+  as a flag or a letter with its marks. A code can be cut off from the letter before it.
 - Shortened names are compared as they're printed, so two that differ by a code don't look the same,
   and two that differ by a doubled space do. If a name that has to stay whole then looks like
   another's short form, that one stays whole too.
