@@ -2,21 +2,25 @@ package rollbook
 
 import (
 	"slices"
-	"strings"
 	"unicode"
 )
 
 // isPlaceholder reports whether a holder that isn't blank is only a way of saying that there's
 // none, such as "-" or "(Vacant)". Taken as a name, it would make the seat an absence.
 func isPlaceholder(holder string) bool {
-	spelled := strings.Map(func(char rune) rune {
+	const word = "vacant"
+	matched := 0
+	for _, char := range holder {
 		// A few letters, such as the Hangul filler, can't be seen.
-		if isLetterOrDigit(char) && isVisible(char) {
-			return char
+		if !isLetterOrDigit(char) || !isVisible(char) {
+			continue
 		}
-		return -1
-	}, holder)
-	return spelled == "" || strings.EqualFold(spelled, "vacant")
+		if matched == len(word) || unicode.ToLower(char) != rune(word[matched]) {
+			return false
+		}
+		matched++
+	}
+	return matched == 0 || matched == len(word)
 }
 
 func isLetterOrDigit(char rune) bool {
