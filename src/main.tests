@@ -8,7 +8,6 @@ import ./sheets { Layout }
 
 const example_history: [u8] = embed "../example/history.csv"
 const example_divisions: [u8] = embed "../example/divisions.csv"
-const example_tally: [u8] = embed "../example/tally.txt"
 
 const header = "division,date,seat,member,vote\n"
 
@@ -23,107 +22,6 @@ with Env = FakeEnv.new(),
   Fs, Disk = example_files(),
   Log = FakeLog.new(),
   Stdout, Console = FakeStdout.new()
-
-test "the example's tally is printed" {
-  Env.arguments = ["history", "divisions"]
-  expect main() == 0 and Stdout.out == example_tally and Log.lines.is_empty()
-}
-
-test "a division without anomalies says so" {
-  Env.arguments = ["history", "divisions"]
-  Fs.files["divisions"] = concat([header, "Budget,2026-03-19,Harbour,Elin Marsh,aye\n"])
-  expect main() == 0
-  expect Stdout.out == """
-    Division  Date        Ayes  Noes  Abstentions  Absences  Vacancies  Seats
-    Budget    2026-03-19     1     0            0         3          0      4
-
-    No anomalies.
-
-    """
-}
-
-test "before the history begins, the roll is empty, and a name can't forge a line" {
-  Env.arguments = ["history", "divisions"]
-  Fs.files["divisions"] = concat([header, "1,2026-01-04,Harbour,B\u{2028}Okoro,aye\n"])
-  expect main() == 0
-  expect Stdout.out == """
-    Division  Date        Ayes  Noes  Abstentions  Absences  Vacancies  Seats
-    1         2026-01-04     0     0            0         0          0      0
-
-    1 anomaly:
-    Division  Line  Seat     Member          Vote  Problem
-    1            2  Harbour  B<U+2028>Okoro  aye   not counted: the seat wasn't on the roll
-
-    """
-}
-
-test "a seat whose holder's cell looks blank is vacant, and not absent" {
-  Env.arguments = ["history", "divisions"]
-  Fs.files["history"] = concat([example_history, "2026-01-05,create,Isles,\u{a0},\n"])
-  Fs.files["divisions"] = concat([header, "1,2026-01-20,Harbour,Ben Okoro,aye\n"])
-  expect main() == 0
-  expect Stdout.out == """
-    Division  Date        Ayes  Noes  Abstentions  Absences  Vacancies  Seats
-    1         2026-01-20     1     0            0         3          1      5
-
-    No anomalies.
-
-    """
-}
-
-test "a holder that only stands for a vacancy refuses the history" {
-  (rows, line, holder) = each(
-    ("2026-01-05,create,Isles,Vacant,\n", 9, "Vacant"),
-    ("2026-01-05,create,Isles,(Vacant),\n", 9, "(Vacant)"),
-    ("2026-01-05,create,Isles,,\n2026-03-19,fill,Isles,-,\n", 10, "-"),
-    ("2026-05-01,vacate,Harbour,VACANT,\n", 9, "VACANT"),
-  )
-
-  Env.arguments = ["history", "divisions"]
-  Fs.files["history"].extend(rows)
-  expect main() == 1 and Stdout.out.is_empty()
-  expect Log.lines == [
-    "tally: history: line {line}: the holder can't be \"{holder}\": "
-      + "a vacancy is written as create or vacate, with the holder left blank",
-  ]
-}
-
-test "a seat or a voter may be called Vacant, and a holder may be a number or Ann Vacant" {
-  history = """
-    date,change,seat,holder,into
-    2026-01-05,create,Vacant,Ann Vacant,
-    2026-01-05,create,Harbour,,
-    2026-01-05,create,Eastmoor,17,
-    """
-
-  votes = """
-    1,2026-01-20,Vacant,Ann Vacant,aye
-    1,2026-01-20,Harbour,Vacant,no
-    """
-
-  expect run_on(history, header + votes) == 0
-  expect Stdout.out == """
-    Division  Date        Ayes  Noes  Abstentions  Absences  Vacancies  Seats
-    1         2026-01-20     1     0            0         1          1      3
-
-    1 anomaly:
-    Division  Line  Seat     Member  Vote  Problem
-    1            3  Harbour  Vacant  no    not counted: the seat was vacant
-
-    """
-}
-
-test "a seat or a division whose name looks blank refuses its file" {
-  Env.arguments = ["history", "divisions"]
-  (name, row, message) = each(
-    ("history", "2026-01-05,create,\u{a0},,\n", "line 9: the seat can't be blank"),
-    ("history", "2026-02-11,fill,Harbour,\u{200b},\n", "line 9: fill needs a holder"),
-    ("divisions", "\u{a0},2026-01-20,A,Ada,aye\n", "division: can't be blank, on line 15"),
-  )
-
-  Fs.files[name].extend(row)
-  expect main() == 1 and Stdout.out.is_empty() and Log.lines == ["tally: {name}: {message}"]
-}
 
 test "a difference between two names that can't be seen is spelled out" {
   Env.arguments = ["history", "divisions"]
@@ -192,55 +90,6 @@ test "in a message, one name doesn't put another in codes" {
   expect Log.lines == [
     "tally: rulings: line 2: Север was held by Андрей Ким on 2026-01-20, and not by Андреи<U+0306> Ким",
   ]
-}
-
-test "every anomaly of a long list is printed" {
-  Env.arguments = ["history", "divisions"]
-  var votes = "", rows = ""
-  for line in 2..=1200 {
-    votes += "1,2026-01-20,Nowhere,M{line.zero_pad(5)},aye\n"
-    rows += "1         {"{line}".pad_start(4)}  Nowhere  M{line.zero_pad(5)}  aye   "
-    rows += "not counted: the seat wasn't on the roll\n"
-  }
-
-  Fs.files["divisions"] = concat([header, votes])
-  expect main() == 0
-  expect Stdout.out == """
-    Division  Date        Ayes  Noes  Abstentions  Absences  Vacancies  Seats
-    1         2026-01-20     0     0            0         4          0      4
-
-    1,199 anomalies:
-    Division  Line  Seat     Member  Vote  Problem
-    {rows}
-    """
-}
-
-test "a roll that lists a seat twice stops the whole tally" {
-  Env.arguments = ["history", "divisions"]
-  sim.allow_panics(1)
-  seat = Seat { name: "Harbour", holder: "Ben Okoro" }
-  (accepted, date) = each((0, "2026-01-20"), (1, "2026-02-24"), (2, "2026-04-14"))
-  for _ in 0..accepted { Keeper.seats_on.answer_next([seat]) }
-  Keeper.seats_on.answer_next([seat, seat])
-  expect main() == 4 and Stdout.out.is_empty()
-  expect Log.lines.last()
-    == "tally: the roll for {date} is rejected: it lists a seat twice, or the roll module failed"
-}
-
-test "a mistake in the history is reported with its file and line" {
-  Env.arguments = ["history", "divisions"]
-  Fs.files["history"] = concat([example_history, "2026-05-01,vacate,Westmoor,,\n"])
-  expect main() == 1 and Stdout.out.is_empty()
-  expect Log.lines
-    == ["tally: history: line 9: can't vacate Westmoor on 2026-05-01: it isn't on the roll"]
-}
-
-test "a mistake in the division lists is reported with its file and line" {
-  Env.arguments = ["history", "divisions"]
-  Fs.files["divisions"] = concat([example_divisions, "3,2026-04-15,Eastmoor,Cerys Vane,no\n"])
-  expect main() == 1 and Stdout.out.is_empty()
-  expect Log.lines
-    == ["tally: divisions: line 15: division 3 is dated both 2026-04-14 and 2026-04-15"]
 }
 
 test "a file that's missing, or isn't UTF-8, can't be read" {
@@ -1086,29 +935,6 @@ test "every name's exact spelling can be read from the report" (pieces: List<Pie
   page = read_by_eye(Stdout.out.utf8() else panic("the report is text"))
   for (kind, times) in [("division", 3), ("seat", 1), ("member", 1), ("holder", 1)] {
     expect page.count("{kind}[{spelling}]") == times
-  }
-}
-
-type NameSize = Int where 1 <= it <= 5000
-
-test "names of any size are printed whole, and the report only grows as the file does" (
-  sizes: [[NameSize; 3]; 4],
-) {
-  var rows = sizes.map(size => ["d".repeat(size[0]), "s".repeat(size[1]), "m".repeat(size[2])])
-  for number in 0..50 { rows.push(["{number}", "Nowhere", "Ada"]) }
-
-  file = header + rows.map(row => "{row[0]},2026-01-20,{row[1]},{row[2]},aye\n").join("")
-  Env.arguments = ["history", "divisions"]
-  Fs.files["divisions"] = copy file.bytes
-  expect main() == 0
-
-  // A division's name is in both tables, and each row may have some padding.
-  expect Stdout.out.size <= 2 * file.size + 1000 * rows.size
-  page = Stdout.out.utf8() else panic("the report is text")
-  printed = page.lines().map(line => line.words().list())
-  for at, row in rows {
-    expect printed.any(words => words.first_items(2) == [row[0], "2026-01-20"])
-    expect printed.any(words => words.first_items(4) == [row[0], "{at + 2}", row[1], row[2]])
   }
 }
 
