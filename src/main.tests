@@ -3,6 +3,7 @@ import sim
 import system { FakeDisk, FakeEnv, FakeLog, FakeStdout }
 import unicode
 import roll/keeper { Keeper, Seat }
+import ./end_to_end/files { four_seats, runs_over }
 import ./model { Event, Ruling, Session }
 import ./sheets { Layout }
 
@@ -111,118 +112,11 @@ test "the two files can't be swapped" {
   expect Log.lines == ["tally: divisions: the header has no change column"]
 }
 
-const four_seats = """
-  date,change,seat,holder,into
-  2026-01-01,create,North,Ada,
-  2026-01-01,create,South,Ben,
-  2026-01-01,create,East,Cy,
-  2026-01-01,create,West,Dev,
-
-  """
-
-const tied_votes = """
-  division,date,seat,member,vote
-  1,2026-01-20,North,Ada,aye
-  1,2026-01-20,South,Ben,aye
-  1,2026-01-20,East,Cy,no
-  1,2026-01-20,West,Dev,no
-
-  """
-
-const tied_tally = """
-  Division  Date        Ayes  Noes  Abstentions  Absences  Vacancies  Seats
-  1         2026-01-20     2     2            0         0          0      4
-
-  No anomalies.
-
-  """
-
 fn run_on(history: Str, lists: Str) -> u8 {
   Env.arguments = ["history", "divisions"]
   Fs.files["history"] = copy history.bytes
   Fs.files["divisions"] = copy lists.bytes
   main()
-}
-
-const runs_over =
-  "a cell can't run over a line (a ditto mark may be the cause, or a CR with no LF after it)"
-
-test "ditto marks refuse the division lists" {
-  lists = """
-    division,date,seat,member,vote,teller
-    1,2026-01-20,North,Ada,aye,Marsh
-    1,2026-01-20,South,Ben,aye,"
-    1,2026-01-20,East,Cy,no,"
-    1,2026-01-20,West,Dev,no,Rao
-
-    """
-
-  expect run_on(four_seats, lists) == 1 and Stdout.out.is_empty()
-  expect Log.lines == ["tally: divisions: line 3: {runs_over}"]
-}
-
-test "ditto marks refuse the history" {
-  history = "date,change,seat,holder,into,source\r\n"
-    + "2026-01-01,create,North,Ada,,Writ\r\n"
-    + "2026-01-01,create,South,Ben,,\"\r\n"
-    + "2026-01-01,create,East,Cy,,\"\r\n"
-    + "2026-01-01,create,West,Dev,,Gazette\r\n"
-  expect run_on(history, header + "1,2026-01-20,North,Ada,aye\n") == 1 and Stdout.out.is_empty()
-  expect Log.lines == ["tally: history: line 3: {runs_over}"]
-}
-
-test "quoted cells within one line are read, even if they hold a ditto mark" {
-  lists = "division,date,seat,member,vote,teller\n"
-    + "1,2026-01-20,North,Ada,aye,\"Marsh, Elin\"\n"
-    + "1,2026-01-20,South,Ben,aye,\"\"\"\"\n"
-    + "1,2026-01-20,East,Cy,no,\"\"\"\"\n"
-    + "1,2026-01-20,\"West\",Dev,no,Rao\n"
-  expect run_on(four_seats, lists) == 0 and Stdout.out == tied_tally
-}
-
-// What a clerk might type in a column that's ignored, and whether it's a CSV cell of one line.
-table Note     | text: Str         | is_whole: Bool {
-  blank        | ""                | true
-  quoted       | "\"Marsh, Elin\"" | true
-  quoted_ditto | "\"\"\"\""        | true
-  ditto        | "\""              | false
-  padded_ditto | " \""             | false
-  opening      | "\"Marsh,\"\""    | false
-  closing      | "Marsh\""         | false
-}
-
-test "whatever is noted beside the rows, a tally is only printed if every line counts" (
-  notes: [Note; 5],
-) {
-  var files: List<Text> = [four_seats, tied_votes], noted = ""
-  which = each(0, 1)
-  for at, line in files[which].lines() { noted += "{line},{notes[at].text}\n" }
-  files[which] = noted
-
-  exit_code = run_on(files[0], files[1])
-  if notes.all(note => note.is_whole) {
-    expect exit_code == 0 and Stdout.out == tied_tally
-  } else {
-    expect exit_code == 1 and Stdout.out.is_empty()
-  }
-}
-
-test "a line break in any cell refuses its file, at the line where the cell begins" (
-  layout: Layout,
-) {
-  name = each("history", "divisions")
-  text = copy Fs.files[name].utf8() else panic("the example is text")
-  var rows = text.lines().map(line => "{line},note".split(',').map(cell => "{cell}"))
-  row = Sim.below(rows.size)
-  edit cell = rows[row][Sim.below(6)]
-  cell.insert(Sim.below(cell.size + 1), each("\n", "\r\n", "\r"))
-
-  sheet = layout.write(rows[0], rows[1..])
-  line = if row == 0 { 1 } else { sheet.lines[row - 1] }
-  Env.arguments = ["history", "divisions"]
-  Fs.files[name] = copy sheet.text.bytes
-  expect main() == 1 and Stdout.out.is_empty()
-  expect Log.lines == ["tally: {name}: line {line}: {runs_over}"]
 }
 
 test "a division that's spelled in two ways refuses the lists" {
@@ -279,75 +173,6 @@ test "only the divisions' rolls matter, and a vote is matched by its exact spell
     Clause1      5  North             Ada<U+200E>  aye   not counted: the seat was held by Ada
 
     """
-}
-
-test "a history's date may have midnight after it, which doesn't reorder its changes" {
-  history = """
-    date,change,seat,holder,into
-    2026-01-01 00:00:00,create,North,Ada,
-    2026-01-01,create,South,Ben,
-    2026-01-20T00:00:00.000,vacate,South,,
-    2026-01-20,fill,South,Cy,
-
-    """
-
-  votes = """
-    1,2026-01-19 00:00:00,South,Ben,no
-    2,2026-01-20 00:00:00,North,Ada,aye
-    2,2026-01-20,South,Cy,aye
-
-    """
-
-  expect run_on(history, header + votes) == 0
-  expect Stdout.out == """
-    Division  Date        Ayes  Noes  Abstentions  Absences  Vacancies  Seats
-    1         2026-01-19     0     1            0         1          0      2
-    2         2026-01-20     2     0            0         0          0      2
-
-    No anomalies.
-
-    """
-}
-
-test "any other time refuses the history, with its line" {
-  history = """
-    date,change,seat,holder,into
-    2026-01-01 00:00:00,create,North,Ada,
-    2026-01-20 14:30:00,vacate,North,,
-
-    """
-
-  expect run_on(history, header + "1,2026-01-20,North,Ada,aye\n") == 1 and Stdout.out.is_empty()
-  expect Log.lines == ["tally: history: line 3: the date must be a real one, written as YYYY-MM-DD"]
-}
-
-fn expect_both_files_to_agree_on(date: Str) {
-  cell = "\"{date}\""
-  exit_code = run_on(four_seats, tied_votes.replace("2026-01-20", cell))
-  expect run_on(four_seats.replace("2026-01-01", cell), tied_votes) == exit_code
-  expect Stdout.out == if exit_code == 0 { tied_tally.repeat(2) } else { "" }
-}
-
-test "a history's date may be written in just the ways that a division's may" {
-  clock = each("00:00:00", "00:00", "0:00:00", "00:00:01", "24:00:00")
-  fraction = each("", ".", ".0", ".000000000000", ".0000000001", ",0", "0")
-  zone = each("", "Z", "+00:00")
-  expect_both_files_to_agree_on("2026-01-20{each(" ", "T", "t", "  ", "")}{clock}{fraction}{zone}")
-}
-
-test "both files agree on a date that's cut short, padded or not a real one" {
-  date = each("2026-01-20", "2026-02-30", "2026-1-20", "2026/01/20", "+2026-01-20", "")
-  full = "{each("", " \t", "\u{a0}")}{date}T00:00:00.0 "
-  expect_both_files_to_agree_on(full.first_bytes(each(0..=full.size)))
-}
-
-test "a time zone straight after a date refuses either file, with its line" {
-  zone = each("Z", "+00:00", "-05:00")
-  expect run_on(four_seats.replace("01-01", "01-01{zone}"), tied_votes) == 1
-  expect Log.lines[0].starts_with("tally: history: line 2: ")
-  expect run_on(four_seats, tied_votes.replace("01-20,South", "01-20{zone},South")) == 1
-  expect Log.lines[1] == "tally: divisions: date: must be a date, such as 2026-01-02, on line 3"
-  expect Stdout.out.is_empty()
 }
 
 const rulings_header = "division,line,ruling,seat,member,reason\n"

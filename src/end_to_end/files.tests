@@ -6,3 +6,32 @@ pub const rulings_header = "division,line,ruling,seat,member,reason\n"
 // The history has 8 lines, and the lists have 14.
 pub const example_history: Str = embed "../../example/history.csv"
 pub const example_lists: Str = embed "../../example/divisions.csv"
+
+pub const four_seats = """
+  date,change,seat,holder,into
+  2026-01-01,create,North,Ada,
+  2026-01-01,create,South,Ben,
+  2026-01-01,create,East,Cy,
+  2026-01-01,create,West,Dev,
+
+  """
+
+pub const tied_votes = """
+  division,date,seat,member,vote
+  1,2026-01-20,North,Ada,aye
+  1,2026-01-20,South,Ben,aye
+  1,2026-01-20,East,Cy,no
+  1,2026-01-20,West,Dev,no
+
+  """
+
+pub const tied_tally = """
+  Division  Date        Ayes  Noes  Abstentions  Absences  Vacancies  Seats
+  1         2026-01-20     2     2            0         0          0      4
+
+  No anomalies.
+
+  """
+
+pub const runs_over =
+  "a cell can't run over a line (a ditto mark may be the cause, or a CR with no LF after it)"
