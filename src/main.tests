@@ -1,9 +1,8 @@
 // These tests run main on a fake disk, with the real Go module.
 import sim
 import system { FakeDisk, FakeEnv, FakeLog, FakeStdout }
-import unicode
 import roll/keeper { Keeper, Seat }
-import ./end_to_end/files { four_seats, runs_over }
+import ./end_to_end/files { four_seats, island_created_twice, three_seats }
 import ./model { Event, Ruling, Session }
 import ./sheets { Layout }
 
@@ -23,75 +22,6 @@ with Env = FakeEnv.new(),
   Fs, Disk = example_files(),
   Log = FakeLog.new(),
   Stdout, Console = FakeStdout.new()
-
-test "a difference between two names that can't be seen is spelled out" {
-  Env.arguments = ["history", "divisions"]
-  Fs.files["history"] = concat([example_history, "2026-01-05,create,Ynys Môn,Ada Rao\u{a0},\n"])
-  Fs.files["divisions"] = concat([
-    header,
-    "1,2026-01-20,Northgate,Ada Quill\u{200e},aye\n",
-    "1,2026-01-20,Ynys Mo\u{302}n,Ada Rao,aye\n",
-    "2\u{200e},2026-01-20,Ynys Môn,Ada Rao,no\n",
-  ])
-
-  expect main() == 0
-  expect Stdout.out == """
-    Division   Date        Ayes  Noes  Abstentions  Absences  Vacancies  Seats
-    1          2026-01-20     0     0            0         5          0      5
-    2<U+200E>  2026-01-20     0     0            0         5          0      5
-
-    3 anomalies:
-    Division   Line  Seat              Member             Vote  Problem
-    1             2  Northgate         Ada Quill<U+200E>  aye   not counted: the seat was held by Ada Quill
-    1             3  Ynys Mo<U+0302>n  Ada Rao            aye   not counted: the seat wasn't on the roll
-    2<U+200E>     4  Ynys Môn          Ada Rao            no    not counted: the seat was held by Ada Rao<U+00A0>
-
-    """
-}
-
-test "it's spelled out in a message too" {
-  Env.arguments = ["history", "divisions"]
-  Fs.files["history"] = concat([example_history, "2026-05-01,vacate,Harbour\u{200b},,\n"])
-  expect main() == 1
-  expect Log.lines
-    == ["tally: history: line 9: can't vacate Harbour<U+200B> on 2026-05-01: it isn't on the roll"]
-}
-
-test "only the characters that composing would change are codes, and not the rest of their names" {
-  history = """
-    date,change,seat,holder,into
-    2026-01-05,create,Север,Андрей Ким,
-    2026-01-05,create,Harbour,Ben Okoro,
-    """
-
-  votes = """
-    জাতী\u{9df} বাজেট,2026-01-20,Harbour,Ben Okoro,aye
-    Re\u{301}forme générale,2026-01-20,Север,Андреи\u{306} Ким,no
-    \u{fa19}社法案,2026-01-20,Север,Андрей Ким,aye
-    """
-
-  expect run_on(history, header + votes) == 0
-  expect Stdout.out == """
-    Division                  Date        Ayes  Noes  Abstentions  Absences  Vacancies  Seats
-    জাতী<U+09DF> বাজেট        2026-01-20     1     0            0         1          0      2
-    Re<U+0301>forme générale  2026-01-20     0     0            0         2          0      2
-    <U+FA19>社法案            2026-01-20     1     0            0         1          0      2
-
-    1 anomaly:
-    Division                  Line  Seat   Member              Vote  Problem
-    Re<U+0301>forme générale     3  Север  Андреи<U+0306> Ким  no    not counted: the seat was held by Андрей Ким
-
-    """
-}
-
-test "in a message, one name doesn't put another in codes" {
-  Fs.files["history"].extend("2026-01-05,create,Север,Андрей Ким,\n")
-  votes = "1,2026-01-20,Север,Ким,aye"
-  expect run_with_rulings(votes, "1,2,amend,,Андреи\u{306} Ким,Why") == 1
-  expect Log.lines == [
-    "tally: rulings: line 2: Север was held by Андрей Ким on 2026-01-20, and not by Андреи<U+0306> Ким",
-  ]
-}
 
 test "a file that's missing, or isn't UTF-8, can't be read" {
   Fs.files["latin-1"] = concat([header, "1,2026-01-20,Ynys M", [0xf4], "n,Ada,aye\n"])
@@ -117,62 +47,6 @@ fn run_on(history: Str, lists: Str) -> u8 {
   Fs.files["history"] = copy history.bytes
   Fs.files["divisions"] = copy lists.bytes
   main()
-}
-
-test "a division that's spelled in two ways refuses the lists" {
-  votes = """
-    Clause 1,2026-01-20,North,Ada,aye
-    Clause 1,2026-01-20,South,Ben,aye
-    Clause\u{a0}1,2026-01-20,East,Cy,no
-    Clause\u{a0}1,2026-01-20,West,Dev,no
-
-    """
-
-  expect run_on(four_seats, header + votes) == 1 and Stdout.out.is_empty()
-  expect Log.lines == [
-    `tally: divisions: line 4: a division is spelled in two ways, as "Clause 1" and as "Clause<U+00A0>1"`,
-  ]
-}
-
-const island_created_twice = """
-  date,change,seat,holder,into
-  2026-01-01,create,North,Ada,
-  2026-01-01,create,Ynys Môn,Ben,
-  2026-01-10,create,Ynys Mo\u{302}n,Ben,
-
-  """
-
-test "a roll with a seat that's spelled in two ways is rejected" {
-  votes = "1,2026-01-05,North,Ada,aye\n2,2026-01-20,North,Ada,no\n"
-  expect run_on(island_created_twice, header + votes) == 4 and Stdout.out.is_empty()
-  expect Log.lines == [
-    `tally: the roll for 2026-01-20 is rejected: it lists a seat twice, as "Ynys Môn" and as "Ynys Mo<U+0302>n"`,
-  ]
-}
-
-test "only the divisions' rolls matter, and a vote is matched by its exact spelling" {
-  history = island_created_twice + "2026-01-15,merge,Ynys Mo\u{302}n,,Ynys Môn\n"
-  votes = """
-    Clause 1,2026-01-20,North,Ada,aye
-    Clause 1,2026-01-20,Ynys Mo\u{302}n,Ben,no
-    clause 1,2026-01-20,Ynys Môn,Ben,no
-    Clause1,2026-01-20,North,Ada\u{200e},aye
-
-    """
-
-  expect run_on(history, header + votes) == 0
-  expect Stdout.out == """
-    Division  Date        Ayes  Noes  Abstentions  Absences  Vacancies  Seats
-    Clause 1  2026-01-20     1     0            0         1          0      2
-    clause 1  2026-01-20     0     1            0         1          0      2
-    Clause1   2026-01-20     0     0            0         2          0      2
-
-    2 anomalies:
-    Division  Line  Seat              Member       Vote  Problem
-    Clause 1     3  Ynys Mo<U+0302>n  Ben          no    not counted: the seat wasn't on the roll
-    Clause1      5  North             Ada<U+200E>  aye   not counted: the seat was held by Ada
-
-    """
 }
 
 const rulings_header = "division,line,ruling,seat,member,reason\n"
@@ -408,25 +282,6 @@ test "a roll that's only rejected when it's asked for again still stops the tall
   expect Stdout.out.is_empty()
 }
 
-test "a ruling's names are each spelled out by themselves, and its reason can't forge a line" {
-  Fs.files["history"] = concat([example_history, "2026-01-05,create,Ynys Môn,Sio\u{302}n,\n"])
-  votes = "1,2026-01-20,Ynys Môn,Siôn\u{200e},no"
-  expect run_with_rulings(votes, "1,2,amend,,Sio\u{302}n,Why\u{2028}not") == 0
-  expect Stdout.out.ends_with("""
-    Division  Line  Seat      Member        Vote  Ruling                             Reason
-    1            2  Ynys Môn  Siôn<U+200E>  no    read as Sio<U+0302>n for Ynys Môn  Why<U+2028>not
-
-    """)
-}
-
-const three_seats = """
-  date,change,seat,holder,into
-  2026-01-05,create,Northgate,Ada Quill,
-  2026-01-05,create,Harbour,Ben Okoro,
-  2026-01-05,create,Eastmoor and the Isles,Cerys Vane-Tempest,
-
-  """
-
 const long_named_votes = """
   Finance Bill: Report Stage: New Clause 12,2026-01-20,Northgate,Ada Quill,aye
   Finance Bill: Report Stage: New Clause 12,2026-01-20,Harbour,Ben Okoro,no
@@ -607,74 +462,6 @@ test "divisions that would share a short name stay whole, even in a table that h
     """
 }
 
-// These have names so that an editor doesn't mirror the rows below.
-const budget = "תקציב"
-const haifa = "חיפה"
-const dana = "דנה לוי"
-const dan = "דן כהן"
-const mizaniya = "الميزانية"
-const mistake = "خطأ"
-
-test "a cell with right-to-left text has a left-to-right mark at each end, in all three tables" {
-  history = """
-    date,change,seat,holder,into
-    2026-01-05,create,Northgate,Ada Quill,
-    2026-01-05,create,Harbour,Ben Okoro,
-    2026-01-05,create,{haifa},{dana},
-    """
-
-  votes = """
-    {budget},2026-01-20,Northgate,Ada Quill,aye
-    {budget},2026-01-20,Harbour,Ben Okoro,aye
-    {budget},2026-01-20,{haifa},{dan},no
-    Bill: {mizaniya},2026-01-20,Northgate,Ada Quill,no
-    Bill: {mizaniya},2026-01-20,Harbour,Ben Okor,aye
-    Tax {budget} Third Reading,2026-01-20,Harbour,Ben Okoro,no
-    """
-
-  Env.arguments = ["history", "divisions", "--rulings", "rulings", "--name-width", "12"]
-  Fs.files["history"] = copy history.bytes
-  Fs.files["divisions"] = concat([header, votes])
-  Fs.files["rulings"] = concat([rulings_header, "Bill: {mizaniya},6,amend,,Ben Okoro,{mistake}"])
-  expect main() == 0
-  expect Stdout.out == """
-    Division      Date        Ayes  Noes  Abstentions  Absences  Vacancies  Seats
-    \u{200e}{budget}\u{200e}         2026-01-20     2     0            0         1          0      3
-    \u{200e}Bill:...\u{627}\u{646}\u{64a}\u{629}\u{200e}  2026-01-20     1     1            0         1          0      3
-    \u{200e}Tax \u{5ea}...ding\u{200e}  2026-01-20     0     1            0         2          0      3
-
-    1 anomaly:
-    Division  Line  Seat  Member  Vote  Problem
-    \u{200e}{budget}\u{200e}        4  \u{200e}{haifa}\u{200e}  \u{200e}{dan}\u{200e}  no    \u{200e}not counted: the seat was held by {dana}\u{200e}
-
-    1 ruling:
-    Division      Line  Seat     Member    Vote  Ruling                         Reason
-    \u{200e}Bill:...\u{627}\u{646}\u{64a}\u{629}\u{200e}     6  Harbour  Ben Okor  aye   read as Ben Okoro for Harbour  \u{200e}{mistake}\u{200e}
-
-    """
-}
-
-test "a name gets no marks once its right-to-left text is cut out or in codes, or in a message" {
-  votes = """
-    Tax Bill {budget} Reading,2026-01-20,Harbour,Ben Okoro,aye
-    \u{fb2a}\u{200f},2026-01-20,Harbour,Ben Okoro,aye
-
-    """
-
-  expect run_with_width("16", votes) == 0
-  expect Stdout.out == """
-    Division          Date        Ayes  Noes  Abstentions  Absences  Vacancies  Seats
-    Tax Bil...eading  2026-01-20     1     0            0         2          0      3
-    <U+FB2A><U+200F>  2026-01-20     1     0            0         2          0      3
-
-    No anomalies.
-
-    """
-
-  expect run_with_width("16", votes, "{budget},2,strike,,,Why") == 1
-  expect Log.lines == ["tally: rulings: line 2: the lists have no division {budget}"]
-}
-
 test "an option that's given twice is refused, in any form and anywhere on the command line" {
   Fs.files["first"] = concat([
     rulings_header,
@@ -698,69 +485,6 @@ test "an option that's given twice is refused, in any form and anywhere on the c
   Env.arguments = command.words().map(word => "{word}")
   expect main() == 2 and Stdout.out.is_empty()
   expect Log.lines.size == 1 and Log.lines[0].contains(option)
-}
-
-type Piece = char(Char) | odd(OddPiece)
-
-table OddPiece   | text: Str {
-  letter         | "o"
-  accent         | "\u{302}"
-  no_break_space | "\u{a0}"
-  direction_mark | "\u{200e}"
-  hangul_filler  | "\u{3164}"
-  tag            | "\u{e0041}"
-  tab            | "\t"
-  start_of_code  | "<U+"
-  end_of_code    | "0041>"
-}
-
-// Returns what a clerk can tell from the page, taking each code for its character.
-fn read_by_eye(page: Str) -> Text {
-  var seen = ""
-  for char in unicode.nfc(page).chars {
-    if unicode.is_default_ignorable(char) { continue }
-    seen.push_char(if unicode.is_printable(char) { char } else { ' ' })
-  }
-
-  parts = seen.split_text("<U+")
-  var text = copy parts[0]
-  for part in parts[1..] {
-    (digits, some(rest)) = part.cut('>') else panic("a code isn't closed")
-    code = digits.parse_digits(16) else panic("a code isn't hexadecimal")
-    text.push_char(Char.of(u32(code)) else panic("a code isn't a character"))
-    text += rest
-  }
-
-  text
-}
-
-test "every name's exact spelling can be read from the report" (pieces: List<Piece>) {
-  spelling = pieces
-    .map(piece => match piece {
-      :char(char) => "{char}"
-      :odd(odd) => "{odd.text}"
-    })
-    .join("")
-
-  cell = spelling.replace("\"", "\"\"")
-  Env.arguments = ["history", "divisions"]
-  Fs.files["history"] = concat([example_history, "2026-01-05,create,Isles,\"holder[{cell}]\",\n"])
-  Fs.files["divisions"] = concat([
-    header,
-    "\"division[{cell}]\",2026-01-20,\"seat[{cell}]\",Ada,aye\n",
-    "\"division[{cell}]\",2026-01-20,Isles,\"member[{cell}]\",aye\n",
-  ])
-
-  if spelling.has('\n') or spelling.has('\r') {
-    expect main() == 1 and Log.lines == ["tally: history: line 9: {runs_over}"]
-    return
-  }
-
-  expect main() == 0
-  page = read_by_eye(Stdout.out.utf8() else panic("the report is text"))
-  for (kind, times) in [("division", 3), ("seat", 1), ("member", 1), ("holder", 1)] {
-    expect page.count("{kind}[{spelling}]") == times
-  }
 }
 
 // Writes both files, and returns the line of each event and of each vote.

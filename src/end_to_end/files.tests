@@ -35,3 +35,19 @@ pub const tied_tally = """
 
 pub const runs_over =
   "a cell can't run over a line (a ditto mark may be the cause, or a CR with no LF after it)"
+
+pub const island_created_twice = """
+  date,change,seat,holder,into
+  2026-01-01,create,North,Ada,
+  2026-01-01,create,Ynys Môn,Ben,
+  2026-01-10,create,Ynys Mo\u{302}n,Ben,
+
+  """
+
+pub const three_seats = """
+  date,change,seat,holder,into
+  2026-01-05,create,Northgate,Ada Quill,
+  2026-01-05,create,Harbour,Ben Okoro,
+  2026-01-05,create,Eastmoor and the Isles,Cerys Vane-Tempest,
+
+  """
