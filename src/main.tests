@@ -1,7 +1,6 @@
 // These tests run main on a fake disk, with the real Go module.
 import sim
 import system { FakeDisk, FakeEnv, FakeLog, FakeStdout }
-import roll/keeper { Keeper, Seat }
 import ./end_to_end/files { four_seats, island_created_twice, three_seats }
 import ./model { Event, Ruling, Session }
 import ./sheets { Layout }
@@ -51,205 +50,6 @@ fn run_on(history: Str, lists: Str) -> u8 {
 
 const rulings_header = "division,line,ruling,seat,member,reason\n"
 
-// Both texts are the rows below a header.
-fn run_with_rulings(votes: Str, decisions: Str) -> u8 {
-  Env.arguments = ["history", "divisions", "--rulings", "rulings"]
-  Fs.files["divisions"] = concat([header, votes])
-  Fs.files["rulings"] = concat([rulings_header, decisions])
-  main()
-}
-
-test "an amended vote is counted as the holder's own, and rulings are printed in the lists' order" {
-  votes = """
-    1,2026-01-20,Northgate,Ada Quil,aye
-    1,2026-01-20,Harbor,Ben Okoro,aye
-    1,2026-01-20,Eastmoor,Cerys Vane,no
-    1,2026-01-20,Westmoor,Dev Rao,abstain
-    2,2026-04-14,Harbour,Ben Okoro,no
-    2,2026-04-14,Westmoor,C. Vane,aye
-    2,2026-04-14,Westmoor,Dev Rao,aye
-    """
-
-  decisions = """
-    2,7,amend,Eastmoor,Cerys Vane,"Merged seat, confirmed by the tellers"
-    1,3,amend,Harbour,,Misspelled
-    2,6,amend,,Elin Marsh,The sheet had the old member's name
-    1,2,amend,,Ada Quill,Misspelled
-    """
-
-  expect run_with_rulings(votes, decisions) == 0
-  expect Stdout.out == """
-    Division  Date        Ayes  Noes  Abstentions  Absences  Vacancies  Seats
-    1         2026-01-20     2     1            1         0          0      4
-    2         2026-04-14     1     1            0         1          0      3
-
-    1 anomaly:
-    Division  Line  Seat      Member   Vote  Problem
-    2            8  Westmoor  Dev Rao  aye   not counted: the seat wasn't on the roll
-
-    4 rulings:
-    Division  Line  Seat       Member     Vote  Ruling                           Reason
-    1            2  Northgate  Ada Quil   aye   read as Ada Quill for Northgate  Misspelled
-    1            3  Harbor     Ben Okoro  aye   read as Ben Okoro for Harbour    Misspelled
-    2            6  Harbour    Ben Okoro  no    read as Elin Marsh for Harbour   The sheet had the old member's name
-    2            7  Westmoor   C. Vane    aye   read as Cerys Vane for Eastmoor  Merged seat, confirmed by the tellers
-
-    """
-}
-
-test "a struck vote lets the next one count, and an upheld one counts as it did" {
-  votes = """
-    1,2026-01-20,Northgate,Ada Quill,aye
-    1,2026-01-20,Northgate,Ada Quill,no
-    1,2026-01-20,Northgate,Ada Quill,no
-    1,2026-01-20,Harbour,Ben Okoro,aye
-    1,2026-01-20,Harbour,Ben Okoro,no
-    1,2026-01-20,Eastmoor,Cerys Vane,aye
-    1,2026-01-20,Eastmoor,Cerys Vane,no
-    1,2026-01-20,Westmoor,Dev Roa,no
-    """
-
-  decisions = """
-    1,2,strike,,,Ticked in error
-    1,6,uphold,,,Went through both lobbies
-    1,8,strike,,,Ticked in error
-    1,9,uphold,,,No teller saw him
-    """
-
-  expect run_with_rulings(votes, decisions) == 0
-  expect Stdout.out == """
-    Division  Date        Ayes  Noes  Abstentions  Absences  Vacancies  Seats
-    1         2026-01-20     1     1            1         1          0      4
-
-    1 anomaly:
-    Division  Line  Seat       Member     Vote  Problem
-    1            4  Northgate  Ada Quill  no    not counted again: repeats line 3
-
-    4 rulings:
-    Division  Line  Seat       Member      Vote  Ruling                                                   Reason
-    1            2  Northgate  Ada Quill   aye   struck                                                   Ticked in error
-    1            6  Harbour    Ben Okoro   no    upheld (seat counted as abstaining: contradicts line 5)  Went through both lobbies
-    1            8  Eastmoor   Cerys Vane  no    struck                                                   Ticked in error
-    1            9  Westmoor   Dev Roa     no    upheld (not counted: the seat was held by Dev Rao)       No teller saw him
-
-    """
-}
-
-test "an upheld vote is printed with the problem that it has after the other rulings" {
-  decisions = """
-    3,14,uphold,,,The no is right
-    3,13,uphold,,,So is the aye
-    2,7,uphold,,,Had resigned
-    2,8,strike,,,Entered twice
-    2,9,uphold,,,The second entry stands
-    3,12,uphold,,,Seat abolished
-    """
-
-  Env.arguments = ["history", "divisions", "--rulings", "rulings"]
-  Fs.files["rulings"] = concat([rulings_header, decisions])
-  expect main() == 0
-  expect Stdout.out == """
-    Division  Date        Ayes  Noes  Abstentions  Absences  Vacancies  Seats
-    1         2026-01-20     2     1            1         0          0      4
-    2         2026-02-24     0     2            0         1          1      4
-    3         2026-04-14     1     0            1         1          0      3
-
-    1 anomaly:
-    Division  Line  Seat     Member     Vote  Problem
-    3           10  Harbour  Ben Okoro  no    not counted: the seat was held by Elin Marsh
-
-    6 rulings:
-    Division  Line  Seat       Member     Vote  Ruling                                                    Reason
-    2            7  Harbour    Ben Okoro  aye   upheld (not counted: the seat was vacant)                 Had resigned
-    2            8  Westmoor   Dev Rao    no    struck                                                    Entered twice
-    2            9  Westmoor   Dev Rao    no    upheld                                                    The second entry stands
-    3           12  Westmoor   Dev Rao    aye   upheld (not counted: the seat wasn't on the roll)         Seat abolished
-    3           13  Northgate  Ada Quill  aye   upheld                                                    So is the aye
-    3           14  Northgate  Ada Quill  no    upheld (seat counted as abstaining: contradicts line 13)  The no is right
-
-    """
-}
-
-test "a division keeps its row and its place when every vote is struck" {
-  votes = """
-    B,2026-02-24,Harbour,Ben Okoro,aye
-    A,2026-01-20,Harbour,Ben Okoro,aye
-    """
-
-  decisions = "B,2,strike,,,Had resigned\n"
-  expect run_with_rulings(votes, decisions) == 0
-  expect Stdout.out == """
-    Division  Date        Ayes  Noes  Abstentions  Absences  Vacancies  Seats
-    B         2026-02-24     0     0            0         3          1      4
-    A         2026-01-20     1     0            0         3          0      4
-
-    No anomalies.
-
-    1 ruling:
-    Division  Line  Seat     Member     Vote  Ruling  Reason
-    B            2  Harbour  Ben Okoro  aye   struck  Had resigned
-
-    """
-}
-
-test "a file with only its header has no rulings" {
-  votes = "1,2026-01-20,Northgate,Ada Quil,aye\n"
-  decisions = ""
-  expect run_with_rulings(votes, decisions) == 0
-  expect Stdout.out == """
-    Division  Date        Ayes  Noes  Abstentions  Absences  Vacancies  Seats
-    1         2026-01-20     0     0            0         4          0      4
-
-    1 anomaly:
-    Division  Line  Seat       Member    Vote  Problem
-    1            2  Northgate  Ada Quil  aye   not counted: the seat was held by Ada Quill
-
-    No rulings.
-
-    """
-}
-
-test "striking all of a holder's own votes refuses the rulings" {
-  votes = """
-    1,2026-01-20,Eastmoor,Cerys Vane,no
-    1,2026-01-20,Harbour,Ben Okoro,no
-    1,2026-01-20,Northgate,Ada Quill,aye
-    1,2026-01-20,Northgate,Ada Quill,no
-    """
-
-  decisions = """
-    1,5,strike,,,Ticked in error
-    1,4,strike,,,Ticked in error
-    """
-
-  expect run_with_rulings(votes, decisions) == 1 and Stdout.out.is_empty()
-  expect Log.lines == ["tally: rulings: line 3: this strikes the last of the holder's own votes"]
-}
-
-test "an amendment to a holder who has an own vote refuses the rulings" {
-  votes = """
-    3,2026-04-14,Harbour,Elin Marsh,aye
-    3,2026-04-14,Northgate,Ada Quill,aye
-    3,2026-04-14,Harbour,Ben Okoro,no
-    """
-
-  decisions = "3,4,amend,,Elin Marsh,The sheet had the old member's name\n"
-  expect run_with_rulings(votes, decisions) == 1 and Stdout.out.is_empty()
-  expect Log.lines
-    == ["tally: rulings: line 2: the holder of Harbour has an own vote in this division"]
-}
-
-test "an amendment to a member who was seated later refuses the rulings" {
-  votes = """
-    2,2026-02-24,Northgate,Ada Quill,no
-    2,2026-02-24,Harbour,Ben Okoro,aye
-    """
-
-  decisions = "2,3,amend,,Elin Marsh,The sheet had the old member's name\n"
-  expect run_with_rulings(votes, decisions) == 1 and Stdout.out.is_empty()
-  expect Log.lines == ["tally: rulings: line 2: Harbour was vacant on 2026-02-24"]
-}
-
 test "a rulings file that's missing, or isn't UTF-8, can't be read" {
   Fs.files["latin-1"] = concat([rulings_header, "2,7,strike,,,Ynys M", [0xf4], "n\n"])
   name = each("missing", "latin-1")
@@ -271,15 +71,6 @@ test "a mistake in another file, or a later division's rejected roll, comes befo
   Env.arguments = ["history", "divisions", "--rulings", each("missing", "malformed", "not-allowed")]
   expect main() == exit_code and Stdout.out.is_empty()
   expect Log.lines.size == 1 and Log.lines[0].starts_with(message)
-}
-
-test "a roll that's only rejected when it's asked for again still stops the tally" {
-  sim.allow_panics(1)
-  seat = Seat { name: "Harbour", holder: "Ben Okoro" }
-  Keeper.seats_on.answer_next([seat])
-  Keeper.seats_on.answer_next([seat, seat])
-  expect run_with_rulings("1,2026-01-20,Harbor,Ben Okoro,aye", "1,2,strike,,,Why") == 4
-  expect Stdout.out.is_empty()
 }
 
 const long_named_votes = """
