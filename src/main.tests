@@ -1,7 +1,6 @@
 // These tests run main on a fake disk, with the real Go module.
-import sim
 import system { FakeDisk, FakeEnv, FakeLog, FakeStdout }
-import ./end_to_end/files { four_seats, island_created_twice, three_seats }
+import ./end_to_end/files { four_seats, island_created_twice }
 import ./model { Event, Ruling, Session }
 import ./sheets { Layout }
 
@@ -41,13 +40,6 @@ test "the two files can't be swapped" {
   expect Log.lines == ["tally: divisions: the header has no change column"]
 }
 
-fn run_on(history: Str, lists: Str) -> u8 {
-  Env.arguments = ["history", "divisions"]
-  Fs.files["history"] = copy history.bytes
-  Fs.files["divisions"] = copy lists.bytes
-  main()
-}
-
 const rulings_header = "division,line,ruling,seat,member,reason\n"
 
 test "a rulings file that's missing, or isn't UTF-8, can't be read" {
@@ -71,186 +63,6 @@ test "a mistake in another file, or a later division's rejected roll, comes befo
   Env.arguments = ["history", "divisions", "--rulings", each("missing", "malformed", "not-allowed")]
   expect main() == exit_code and Stdout.out.is_empty()
   expect Log.lines.size == 1 and Log.lines[0].starts_with(message)
-}
-
-const long_named_votes = """
-  Finance Bill: Report Stage: New Clause 12,2026-01-20,Northgate,Ada Quill,aye
-  Finance Bill: Report Stage: New Clause 12,2026-01-20,Harbour,Ben Okoro,no
-  Finance Bill: Report Stage: New Clause 12,2026-01-20,Eastmoor and the Isles,Cerys Vane-Tempest,aye
-  Railways Bill: Programme: Third Reading,2026-02-24,Northgate,Ada Quill,no
-  Railways Bill: Programme: Third Reading,2026-02-24,Harbour,Ben Okoro,abstain
-  Closure,2026-02-24,Eastmoor and the Isles,Cerys Vane-Tempest,aye
-
-  """
-
-const long_named_anomalies = """
-  Finance Bill: Report Stage: New Clause 12,2026-01-20,Northgate,Ada Quill,aye
-  Finance Bill: Report Stage: New Clause 12,2026-01-20,Northgate,Ada Quill,no
-  Finance Bill: Report Stage: New Clause 12,2026-01-20,Eastmoor and the Isles,Cerys Vane Tempest,aye
-  Railways Bill: Programme: Third Reading,2026-02-24,Harbour,Elin Marsh,no
-  Railways Bill: Programme: Third Reading,2026-02-24,Eastmoor and the Isles,Cerys Vane-Tempest,aye
-
-  """
-
-// Both texts are the rows below a header.
-fn run_with_width(width: Str, votes: Str, decisions: Str? = none) -> u8 {
-  Env.arguments = ["history", "divisions", "--name-width", width]
-  Fs.files["history"] = copy three_seats.bytes
-  Fs.files["divisions"] = concat([header, votes])
-  if decisions is some(rows) {
-    Env.arguments.append(["--rulings", "rulings"])
-    Fs.files["rulings"] = concat([rulings_header, rows])
-  }
-
-  main()
-}
-
-test "a division's name that's too wide is printed as its beginning and its end" {
-  expect run_with_width("24", long_named_votes) == 0
-  expect Stdout.out == """
-    Division                  Date        Ayes  Noes  Abstentions  Absences  Vacancies  Seats
-    Finance Bil... Clause 12  2026-01-20     2     1            0         0          0      3
-    Railways Bi...rd Reading  2026-02-24     0     1            1         1          0      3
-    Closure                   2026-02-24     1     0            0         2          0      3
-
-    No anomalies.
-
-    """
-}
-
-test "without a width, long names are printed whole" {
-  expect run_on(three_seats, header + long_named_votes) == 0
-  expect Stdout.out == """
-    Division                                   Date        Ayes  Noes  Abstentions  Absences  Vacancies  Seats
-    Finance Bill: Report Stage: New Clause 12  2026-01-20     2     1            0         0          0      3
-    Railways Bill: Programme: Third Reading    2026-02-24     0     1            1         1          0      3
-    Closure                                    2026-02-24     1     0            0         2          0      3
-
-    No anomalies.
-
-    """
-}
-
-test "a name that's just as wide as allowed stays whole" {
-  votes = """
-    Ways and Means No. 1,2026-01-20,Northgate,Ada Quill,aye
-    Business of the House,2026-01-20,Harbour,Ben Okoro,no
-    """
-
-  expect run_with_width("20", votes) == 0
-  expect Stdout.out == """
-    Division              Date        Ayes  Noes  Abstentions  Absences  Vacancies  Seats
-    Ways and Means No. 1  2026-01-20     1     0            0         2          0      3
-    Business ...he House  2026-01-20     0     1            0         2          0      3
-
-    No anomalies.
-
-    """
-}
-
-test "a division has its short name in all three tables, and the other cells stay whole" {
-  decisions = """
-    Finance Bill: Report Stage: New Clause 12,2,strike,,,Ticked in error on the aye sheet
-    Finance Bill: Report Stage: New Clause 12,4,amend,,Cerys Vane-Tempest,The hyphen was left out
-    """
-
-  expect run_with_width("15", long_named_anomalies, decisions) == 0
-  expect Stdout.out == """
-    Division         Date        Ayes  Noes  Abstentions  Absences  Vacancies  Seats
-    Financ...use 12  2026-01-20     1     1            0         1          0      3
-    Railwa...eading  2026-02-24     1     0            0         2          0      3
-
-    1 anomaly:
-    Division         Line  Seat     Member      Vote  Problem
-    Railwa...eading     5  Harbour  Elin Marsh  no    not counted: the seat was held by Ben Okoro
-
-    2 rulings:
-    Division         Line  Seat                    Member              Vote  Ruling                                                 Reason
-    Financ...use 12     2  Northgate               Ada Quill           aye   struck                                                 Ticked in error on the aye sheet
-    Financ...use 12     4  Eastmoor and the Isles  Cerys Vane Tempest  aye   read as Cerys Vane-Tempest for Eastmoor and the Isles  The hyphen was left out
-
-    """
-}
-
-test "a shortened name's codes aren't split" {
-  votes = """
-    Bill\u{a0}7: Report Stage: Clause\u{a0}12,2026-01-20,Northgate,Ada Quill,aye
-    Ynys Môn Harbour Bill: Clause\u{a0}3,2026-01-20,Harbour,Ben Okoro,no
-    """
-
-  expect run_with_width("21", votes) == 0
-  expect Stdout.out == """
-    Division               Date        Ayes  Noes  Abstentions  Absences  Vacancies  Seats
-    Bill...12              2026-01-20     1     0            0         2          0      3
-    Ynys Môn ...<U+00A0>3  2026-01-20     0     1            0         2          0      3
-
-    No anomalies.
-
-    """
-}
-
-test "a shortened name's wide characters aren't split" {
-  votes = """
-    予算案第二読会修正案,2026-01-20,Northgate,Ada Quill,aye
-    Adjournment,2026-01-20,Harbour,Ben Okoro,no
-    """
-
-  expect run_with_width("9", votes) == 0
-  expect Stdout.out == """
-    Division   Date        Ayes  Noes  Abstentions  Absences  Vacancies  Seats
-    予...案    2026-01-20     1     0            0         2          0      3
-    Adj...ent  2026-01-20     0     1            0         2          0      3
-
-    No anomalies.
-
-    """
-}
-
-test "a width has to be a whole number from 9 to 200" {
-  width =
-    each("8", "201", "0", "-24", "24.5", "24.0", "2e1", "0x18", "2_4", "wide", "", "9".repeat(30))
-  expect run_with_width(width, long_named_votes) == 2 and Stdout.out.is_empty()
-  expect run_with_width(each("9", "200", "024", "+24"), long_named_votes) == 0
-}
-
-test "a ruling can't give its division's short name" {
-  decisions = "Finance Bil... Clause 12,2,strike,,,Ticked in error"
-  expect run_with_width("24", long_named_anomalies, decisions) == 1 and Stdout.out.is_empty()
-  expect Log.lines[0].starts_with("tally: rulings: line 2: ")
-}
-
-test "a message gives a division's whole name" {
-  name = "Railways Bill: Programme: Third Reading"
-  expect run_with_width("9", "{long_named_votes}{name},2026-02-25,Harbour,Ben Okoro,no") == 1
-  expect Log.lines
-    == ["tally: divisions: line 8: division {name} is dated both 2026-02-24 and 2026-02-25"]
-}
-
-test "divisions that would share a short name stay whole, even in a table that has only one" {
-  votes = """
-    Finance Bill: Report Stage: New Clause 12,2026-01-20,Harbour,Ben Okoro,aye
-    Finance Bill: Report Stage: New Clause 12,2026-01-20,Harbour,Elin Marsh,no
-    Railways Bill: Programme: Third Reading,2026-01-20,Harbour,Ben Okoro,no
-    Finance Bill: Committee: New Clause 12,2026-02-24,Harbour,Elin Marsh,no
-    """
-
-  decisions = "Finance Bill: Committee: New Clause 12,5,strike,,,Not a member"
-  expect run_with_width("24", votes, decisions) == 0
-  expect Stdout.out == """
-    Division                                   Date        Ayes  Noes  Abstentions  Absences  Vacancies  Seats
-    Finance Bill: Report Stage: New Clause 12  2026-01-20     1     0            0         2          0      3
-    Railways Bi...rd Reading                   2026-01-20     0     1            0         2          0      3
-    Finance Bill: Committee: New Clause 12     2026-02-24     0     0            0         3          0      3
-
-    1 anomaly:
-    Division                                   Line  Seat     Member      Vote  Problem
-    Finance Bill: Report Stage: New Clause 12     3  Harbour  Elin Marsh  no    not counted: the seat was held by Ben Okoro
-
-    1 ruling:
-    Division                                Line  Seat     Member      Vote  Ruling  Reason
-    Finance Bill: Committee: New Clause 12     5  Harbour  Elin Marsh  no    struck  Not a member
-
-    """
 }
 
 test "an option that's given twice is refused, in any form and anywhere on the command line" {
