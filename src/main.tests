@@ -1,8 +1,6 @@
 // These tests run main on a fake disk, with the real Go module.
 import system { FakeDisk, FakeEnv, FakeLog, FakeStdout }
 import ./end_to_end/files { four_seats, island_created_twice }
-import ./model { Event, Ruling, Session }
-import ./sheets { Layout }
 
 const example_history: [u8] = embed "../example/history.csv"
 const example_divisions: [u8] = embed "../example/divisions.csv"
@@ -88,92 +86,4 @@ test "an option that's given twice is refused, in any form and anywhere on the c
   Env.arguments = command.words().map(word => "{word}")
   expect main() == 2 and Stdout.out.is_empty()
   expect Log.lines.size == 1 and Log.lines[0].contains(option)
-}
-
-// Writes both files, and returns the line of each event and of each vote.
-fn write_files(session: Session, events: [Event], layouts: [Layout; 2]) -> (List<Int>, List<Int>) {
-  changes = events.map(event => session.history_row(event))
-  history = layouts[0].write(["date", "change", "seat", "holder", "into"], changes)
-  votes = layouts[1].write(["division", "date", "seat", "member", "vote"], session.vote_rows())
-  Env.arguments = session.arguments()
-  Fs.files["history"] = copy history.text.bytes
-  Fs.files["divisions"] = copy votes.text.bytes
-  (history.lines, votes.lines)
-}
-
-test "a session prints what the model says, however its files are written" (
-  drawn: Session,
-  layouts: [Layout; 2],
-) {
-  // Each refusal is mended, so that every session ends in a tally.
-  var session = copy drawn, messages = List<Text>()
-  (_, lines) = write_files(session, session.possible_events(), layouts)
-  while session.refusal(lines) is some((exit_code, message)) {
-    messages.push(message)
-    expect main() == exit_code and Stdout.out.is_empty()
-    if exit_code == 1 { session.division_twist = :capitals } else { session.seat_twist = :capitals }
-    _ = write_files(session, session.possible_events(), layouts)
-  }
-
-  expect main() == 0 and Log.lines == messages
-  expect Stdout.out.utf8() == session.report(lines)
-}
-
-// Writes the rulings, and returns the line of each.
-fn write_rulings(session: Session, given: [Ruling], lines: [Int], layout: Layout) -> List<Int> {
-  rows = given.map(ruling => session.ruling_row(ruling, lines))
-  sheet = layout.write(["division", "line", "ruling", "seat", "member", "reason"], rows)
-  Env.arguments = session.arguments() + ["--rulings", "rulings"]
-  Fs.files["rulings"] = copy sheet.text.bytes
-  sheet.lines
-}
-
-test "rulings are refused or applied as the model says, however their file is written" (
-  drawn: Session,
-  proposed: List<Ruling>,
-  layouts: [Layout; 2],
-  layout: Layout,
-) {
-  var session = copy drawn
-  (_, lines) = write_files(session, session.possible_events(), layouts)
-  while session.refusal(lines) is some((exit_code, message)) {
-    _ = write_rulings(session, session.aim(proposed), lines, layout)
-    expect main() == exit_code and Stdout.out.is_empty() and Log.lines.last() == message
-    if exit_code == 1 { session.division_twist = :capitals } else { session.seat_twist = :capitals }
-    _ = write_files(session, session.possible_events(), layouts)
-  }
-
-  // Each ruling that's at fault is withdrawn, so that every session ends in a tally.
-  var given = List<Ruling>()
-  for ruling in session.aim(proposed) {
-    given.push(ruling)
-    if not session.is_last_at_fault(given) { continue }
-
-    ruling_lines = write_rulings(session, given, lines, layout)
-    expect main() == 1 and Stdout.out.is_empty()
-    expect Log.lines.last() is some(message)
-      and message.starts_with("tally: rulings: line {ruling_lines[given.size - 1]}: ")
-    _ = given.pop()
-  }
-
-  _ = write_rulings(session, given, lines, layout)
-  expect main() == 0
-  expect Stdout.out.utf8() == session.ruled_report(lines, given)
-}
-
-test "a history is refused at its earliest impossible change" (
-  session: Session,
-  layouts: [Layout; 2],
-) {
-  events = session.all_events()
-  (lines, vote_lines) = write_files(session, events, layouts)
-  (_, impossible) = model.replay(events, 5)
-  if impossible.first() is some(at) {
-    expect main() == 1 and Stdout.out.is_empty()
-    expect Log.lines[0].starts_with("tally: history: line {lines[at]}: can't ")
-  } else if session.refusal(vote_lines) is some((exit_code, _)) {
-    expect main() == exit_code
-  } else {
-    expect main() == 0
-  }
 }

@@ -1,10 +1,10 @@
 // A row is one line, so a cell that runs over a line refuses its file.
 import sim
-import ../sheets { Layout }
 import ./command { printed, refused, tally }
 import ./files {
   example_history, example_lists, four_seats, lists_header, runs_over, tied_tally, tied_votes,
 }
+import ./sheets { Layout }
 
 test "ditto marks refuse the division lists" {
   lists = """

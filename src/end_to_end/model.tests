@@ -171,11 +171,6 @@ fn Session.label(self, motion: Motion, motions: [Motion]) -> Text {
   if alike > 1 { @division(motion) } else { short }
 }
 
-pub fn Session.arguments(self) -> List<Text> {
-  width = @name_width else return ["history", "divisions"]
-  ["history", "divisions", "--name-width", "{width}"]
-}
-
 // Returns false, and changes nothing, if the event couldn't happen.
 fn apply(edit seats: [Standing; 3], event: Event) -> Bool {
   before = seats[Int(event.place)]
@@ -289,7 +284,7 @@ pub fn Session.refusal(self, lines: [Int]) -> (u8, Text)? {
       and @marks.find_where(mark => mark.motion == :twin) is some(twin) {
     (earlier, later) = (min(budget, twin), max(budget, twin))
     both = spellings(@division(@marks[earlier].motion), @division(@marks[later].motion))
-    return (1, "tally: divisions: line {lines[later]}: a division is spelled in two ways, {both}")
+    return (1, "divisions: line {lines[later]}: a division is spelled in two ways, {both}")
   }
 
   events = @possible_events()
@@ -303,7 +298,7 @@ pub fn Session.refusal(self, lines: [Int]) -> (u8, Text)? {
       }
 
       both = spellings(@seat(created[0]), @seat(created[1]))
-      return (4, "tally: the roll for {dates[day]} is rejected: it lists a seat twice, {both}")
+      return (4, "the roll for {dates[day]} is rejected: it lists a seat twice, {both}")
     }
   }
 
