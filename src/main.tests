@@ -2,7 +2,8 @@
 // at a time.
 import ./end_to_end/command { refused, run_command }
 import ./end_to_end/files {
-  example_history, example_lists, four_seats, island_created_twice, lists_header, rulings_header,
+  example_history, example_lists, four_seats, island_created_twice, lists_header, opening_seats,
+  rulings_header,
 }
 
 const example_files: List<(Str, [u8])> = [
@@ -75,4 +76,14 @@ test "a mistake in another file, or a later division's rejected roll, comes befo
       ("not-allowed", concat([rulings_header, "1,2,strike,,,Why\n"])),
     ],
   ).is_refused(u8(exit_code), message)
+}
+
+test "a rejected roll's message gives both spellings, even if the rulings are missing" {
+  history = opening_seats + "2026-02-01,create,Harbour\u{a0},Elin Marsh,\n"
+  lists = lists_header + "1,2026-01-20,Harbour,Ben Okoro,aye\n2,2026-02-24,Northgate,Ada Quill,no\n"
+  files: List<(Str, [u8])> = [("history", history.bytes), ("divisions", lists.bytes)]
+  expect run_command(["history", "divisions", "--rulings", "missing"], files) == refused(
+    4,
+    `the roll for 2026-02-24 is rejected: it lists a seat twice, as "Harbour" and as "Harbour<U+00A0>"`,
+  )
 }

@@ -1,7 +1,9 @@
 // Characters that are printed as codes, such as <U+00A0>, in the report and in messages.
 import unicode
 import ./command { printed, refused, tally }
-import ./files { example_history, example_lists, lists_header, rulings_header, runs_over }
+import ./files {
+  example_history, example_lists, lists_header, opening_seats, rulings_header, runs_over,
+}
 
 test "a difference between two names that can't be seen is spelled out" {
   history = example_history + "2026-01-05,create,Ynys Môn,Ada Rao\u{a0},\n"
@@ -144,4 +146,27 @@ test "every name's exact spelling can be read from the report" (pieces: List<Pie
   for (kind, times) in [("division", 3), ("seat", 1), ("member", 1), ("holder", 1)] {
     expect page.count("{kind}[{spelling}]") == times
   }
+}
+
+test "a code that was typed isn't taken for one, and a very long name shifts just its own row" {
+  long_name = "x".repeat(201)
+  votes = """
+    1,2026-01-20,Harbour,Ben<U+00A0>Okoro,aye
+    1,2026-01-20,Harbour,Ben\u{a0}Okoro,aye
+    1,2026-01-20,Harbour,{long_name},no
+
+    """
+
+  run = tally(opening_seats, lists_header + votes)
+  expect run == printed("""
+    Division  Date        Ayes  Noes  Abstentions  Absences  Vacancies  Seats
+    1         2026-01-20     0     0            0         3          0      3
+
+    3 anomalies:
+    Division  Line  Seat     Member                   Vote  Problem
+    1            2  Harbour  Ben<U+003C>U+00A0>Okoro  aye   not counted: the seat was held by Ben Okoro
+    1            3  Harbour  Ben<U+00A0>Okoro         aye   not counted: the seat was held by Ben Okoro
+    1            4  Harbour  {long_name}  no    not counted: the seat was held by Ben Okoro
+
+    """)
 }

@@ -51,3 +51,11 @@ pub const three_seats = """
   2026-01-05,create,Eastmoor and the Isles,Cerys Vane-Tempest,
 
   """
+
+pub const opening_seats = """
+  date,change,seat,holder,into
+  2026-01-05,create,Northgate,Ada Quill,
+  2026-01-05,create,Harbour,Ben Okoro,
+  2026-01-05,create,Eastmoor,Cerys Vane,
+
+  """

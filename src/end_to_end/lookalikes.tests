@@ -1,6 +1,6 @@
 // Divisions and seats whose names look the same.
 import ./command { printed, refused, tally }
-import ./files { four_seats, island_created_twice, lists_header }
+import ./files { four_seats, island_created_twice, lists_header, opening_seats }
 
 test "a division that's spelled in two ways refuses the lists" {
   votes = """
@@ -47,4 +47,17 @@ test "only the divisions' rolls matter, and a vote is matched by its exact spell
     Clause1      5  North             Ada<U+200E>  aye   not counted: the seat was held by Ada
 
     """)
+}
+
+test "any other mistake in the lists comes before a division that's spelled in two ways" {
+  votes = """
+    Clause 1,2026-01-20,Harbour,Ben Okoro,aye
+    Clause\u{a0}1,2026-01-20,Northgate,Ada Quill,aye
+    2,2026-02-24,Harbour,Ben Okoro,no
+    2,2026-02-25,Northgate,Ada Quill,no
+
+    """
+
+  expect tally(opening_seats, lists_header + votes)
+    == refused(1, "divisions: line 5: division 2 is dated both 2026-02-24 and 2026-02-25")
 }

@@ -1,6 +1,6 @@
 // Shortening divisions' names with --name-width.
 import ./command { printed, refused, tally }
-import ./files { lists_header, rulings_header, three_seats }
+import ./files { lists_header, opening_seats, rulings_header, three_seats }
 
 const long_named_votes = """
   Finance Bill: Report Stage: New Clause 12,2026-01-20,Northgate,Ada Quill,aye
@@ -169,4 +169,26 @@ test "a message gives a division's whole name" {
   votes = "{long_named_votes}{name},2026-02-25,Harbour,Ben Okoro,no"
   expect tally(three_seats, lists_header + votes, name_width: "9")
     == refused(1, "divisions: line 8: division {name} is dated both 2026-02-24 and 2026-02-25")
+}
+
+test "a name that stays whole doesn't widen a table that it isn't in" {
+  votes = """
+    Finance Bill: Report Stage: New Clause 12,2026-01-20,Harbour,Ben Okoro,aye
+    Railways Bill: Programme: Third Reading,2026-01-20,Harbour,Elin Marsh,no
+    Finance Bill: Committee: New Clause 12,2026-02-24,Northgate,Ada Quill,no
+
+    """
+
+  run = tally(opening_seats, lists_header + votes, name_width: "24")
+  expect run == printed("""
+    Division                                   Date        Ayes  Noes  Abstentions  Absences  Vacancies  Seats
+    Finance Bill: Report Stage: New Clause 12  2026-01-20     1     0            0         2          0      3
+    Railways Bi...rd Reading                   2026-01-20     0     0            0         3          0      3
+    Finance Bill: Committee: New Clause 12     2026-02-24     0     1            0         2          0      3
+
+    1 anomaly:
+    Division                  Line  Seat     Member      Vote  Problem
+    Railways Bi...rd Reading     3  Harbour  Elin Marsh  no    not counted: the seat was held by Ben Okoro
+
+    """)
 }

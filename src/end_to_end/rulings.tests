@@ -2,7 +2,7 @@
 import sim
 import roll/keeper { Keeper, Seat }
 import ./command { printed, refused, tally }
-import ./files { example_history, example_lists, lists_header, rulings_header }
+import ./files { example_history, example_lists, lists_header, opening_seats, rulings_header }
 
 test "an amended vote is counted as the holder's own, and rulings are printed in the lists' order" {
   votes = """
@@ -193,4 +193,53 @@ test "a roll that's only rejected when it's asked for again still stops the tall
   Keeper.seats_on.answer_next([seat, seat])
   lists = lists_header + "1,2026-01-20,Harbor,Ben Okoro,aye"
   expect tally(example_history, lists, rulings_header + "1,2,strike,,,Why").is_refused(4)
+}
+
+test "a namesake's vote doesn't stop an amendment, and an upheld vote can still be repeated" {
+  history = """
+    date,change,seat,holder,into
+    2026-01-05,create,Northgate,Dev Rao,
+    2026-01-05,create,Harbour,Dev Rao,
+    2026-01-05,create,Eastmoor,Cerys Vane,
+
+    """
+
+  votes = """
+    1,2026-01-20,Northgate,Dev Rao,aye
+    1,2026-01-20,Harbor,Dev Rao,no
+    1,2026-01-20,Eastmoor,Cerys Vane,no
+    1,2026-01-20,Eastmoor,Cerys Vane,no
+
+    """
+
+  rulings = "\u{feff}reason,clerk,line,division,ruling,member,seat\r\n"
+    + "The first entry stands,EM,04,1,uphold,,\r\n\r\n"
+    + " Misspelled ,EM,3.0,1,amend,,Harbour\r\n"
+  run = tally(history, lists_header + votes, rulings)
+  expect run == printed("""
+    Division  Date        Ayes  Noes  Abstentions  Absences  Vacancies  Seats
+    1         2026-01-20     1     2            0         0          0      3
+
+    1 anomaly:
+    Division  Line  Seat      Member      Vote  Problem
+    1            5  Eastmoor  Cerys Vane  no    not counted again: repeats line 4
+
+    2 rulings:
+    Division  Line  Seat      Member      Vote  Ruling                       Reason
+    1            3  Harbor    Dev Rao     no    read as Dev Rao for Harbour  Misspelled
+    1            4  Eastmoor  Cerys Vane  no    upheld                       The first entry stands
+
+    """)
+}
+
+test "a second amendment to one holder refuses the rulings" {
+  votes = """
+    1,2026-01-20,Harbor,Ben Okoro,aye
+    1,2026-01-20,Harbour,B. Okoro,no
+
+    """
+
+  decisions = "1,3,amend,,Ben Okoro,Initial only\n1,2,amend,Harbour,,Misspelled\n"
+  expect tally(opening_seats, lists_header + votes, rulings_header + decisions)
+    == refused(1, "rulings: line 3: the holder of Harbour already gets a vote from line 2")
 }

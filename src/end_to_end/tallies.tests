@@ -2,7 +2,7 @@
 import sim
 import roll/keeper { Keeper, Seat }
 import ./command { printed, refused, tally }
-import ./files { example_history, example_lists, lists_header }
+import ./files { example_history, example_lists, lists_header, opening_seats }
 
 const example_tally: Str = embed "../../example/tally.txt"
 
@@ -95,4 +95,52 @@ test "a roll that lists a seat twice stops the whole tally" {
     4,
     "the roll for {date} is rejected: it lists a seat twice, or the roll module failed",
   )
+}
+
+test "the files needn't be in date order, and a change applies from the start of its date" {
+  history = """
+    date,change,seat,holder,into
+    2026-05-01,create,Harbour,,
+    2026-03-19,vacate,Northgate,,
+    2026-03-19,fill,Northgate,Elin Marsh,
+    2026-01-05,create,Northgate,Ada Quill,
+    2026-01-05,create,Harbour,Ben Okoro,
+    2026-01-05,create,Eastmoor,Cerys Vane,
+    2026-04-01,merge,Harbour,,Eastmoor
+
+    """
+
+  votes = """
+    4,2026-05-01,Harbour,Ben Okoro,aye
+    2,2026-03-19,Northgate,Ada Quill,no
+    1,2026-01-04,Northgate,Ada Quill,aye
+    2,2026-03-19,Northgate,Elin Marsh,aye
+    3,2026-04-01,Harbour,Ben Okoro,no
+    4,2026-05-01,Eastmoor,Cerys Vane,no
+    2,2026-03-19,Harbour,Ben Okoro,abstain
+
+    """
+
+  run = tally(history, lists_header + votes)
+  expect run == printed("""
+    Division  Date        Ayes  Noes  Abstentions  Absences  Vacancies  Seats
+    4         2026-05-01     0     1            0         1          1      3
+    2         2026-03-19     1     0            1         1          0      3
+    1         2026-01-04     0     0            0         0          0      0
+    3         2026-04-01     0     0            0         2          0      2
+
+    4 anomalies:
+    Division  Line  Seat       Member     Vote  Problem
+    4            2  Harbour    Ben Okoro  aye   not counted: the seat was vacant
+    2            3  Northgate  Ada Quill  no    not counted: the seat was held by Elin Marsh
+    1            4  Northgate  Ada Quill  aye   not counted: the seat wasn't on the roll
+    3            6  Harbour    Ben Okoro  no    not counted: the seat wasn't on the roll
+
+    """)
+}
+
+test "a change that's impossible refuses the history, even after the last division" {
+  history = opening_seats + "2026-06-01,fill,Harbour,Elin Marsh,\n"
+  expect tally(history, lists_header + "1,2026-01-20,Harbour,Ben Okoro,aye\n")
+    == refused(1, "history: line 5: can't fill Harbour on 2026-06-01: it's held by Ben Okoro")
 }
