@@ -105,7 +105,7 @@ fn shortened(name: Str, width: Int) -> Text {
 
 type Place = island | twin | north
 type Person = sion | twin
-type Motion = budget | twin | ninth
+pub type Motion = budget | twin | ninth
 type Way = aye | no | abstain
 type Change = create(Person?) | vacate | fill(Person) | merge(Place)
 type Standing = off_roll | vacant | held(Person)
@@ -115,7 +115,7 @@ const dates: [Str] = [
   "1969-12-31", "2025-12-31", "2026-01-02", "2026-02-01", "2026-02-02", "9999-12-31",
 ]
 
-type Day = Int where 0 <= it <= 5
+pub type Day = Int where 0 <= it <= 5
 type ChangeDay = Int where 1 <= it <= 4
 
 pub data Event { place: Place, change: Change, day: ChangeDay }
@@ -219,6 +219,18 @@ pub fn Session.possible_events(self) -> List<Event> {
   events
 }
 
+pub fn Session.date(self, motion: Motion) -> Text { dates[@days[Int(motion)]] }
+
+fn Session.roll(self, motion: Motion) -> [Standing; 3] {
+  (seats, _) = replay(@possible_events(), @days[Int(motion)])
+  seats
+}
+
+// Returns the session with all its marks in the budget's division, which is put on this day.
+pub fn Session.as_one_division(self, day: Day) -> Session {
+  Session { ..self, days: [day; 3], marks: @marks.map(mark => Mark { ..mark, motion: :budget }) }
+}
+
 // The columns are date, change, seat, holder and into.
 pub fn Session.history_row(self, event: Event) -> List<Text> {
   date = dates[event.day]
@@ -236,7 +248,7 @@ pub fn Session.history_row(self, event: Event) -> List<Text> {
 pub fn Session.vote_rows(self) -> List<List<Text>> {
   @marks.map(mark => [
     @division(mark.motion),
-    dates[@days[Int(mark.motion)]],
+    @date(mark.motion),
     @seat(mark.place),
     @member(mark.person),
     mark.way.name,
@@ -255,9 +267,22 @@ fn Session.column(self, motion: Motion, place: Place, standing: Standing) -> Tex
   }
 }
 
-fn Session.problem(self, at: Int, standing: Standing, lines: [Int]) -> Text? {
+// Returns the ayes, noes, abstentions, absences, vacancies and seats.
+pub fn Session.counts(self, motion: Motion) -> List<Int> {
+  seats = @roll(motion)
+  columns = Place.all.map(place => @column(motion, place, seats[Int(place)]))
+  var counts = List<Int>()
+  for wanted in ["aye", "no", "abstain", "absent", "vacant"] {
+    counts.push(columns.count(column => column == wanted))
+  }
+
+  counts + [seats.count(standing => standing != :off_roll)]
+}
+
+// Returns none unless the mark at this position is an anomaly.
+pub fn Session.problem(self, at: Int, lines: [Int]) -> Text? {
   mark = @marks[at]
-  match standing {
+  match @roll(mark.motion)[Int(mark.place)] {
     :off_roll => "not counted: the seat wasn't on the roll"
     :vacant => "not counted: the seat was vacant"
     :held(person) if person != mark.person => "not counted: the seat was held by {@member(person)}"
@@ -325,21 +350,13 @@ fn Session.tables(self, motions: [Motion], lines: [Int], ruled_lines: [Int]) -> 
 
   var anomalies: List<List<Text>> = [["Division", "Line", "Seat", "Member", "Vote", "Problem"]]
   for motion in motions {
-    day = @days[Int(motion)]
-    (seats, _) = replay(@possible_events(), day)
-    columns = Place.all.map(place => @column(motion, place, seats[Int(place)]))
     label = @label(motion, motions)
-    var row: List<Text> = [label, dates[day]]
-    for wanted in ["aye", "no", "abstain", "absent", "vacant"] {
-      row.push("{columns.count(column => column == wanted)}")
-    }
-
-    row.push("{seats.count(standing => standing != :off_roll)}")
-    tallies.push(printed(row))
+    name_and_date: List<Text> = [label, @date(motion)]
+    tallies.push(printed(name_and_date + @counts(motion).map(count => "{count}")))
 
     for at, mark in @marks {
       if mark.motion != motion or ruled_lines.has(lines[at]) { continue }
-      if @problem(at, seats[Int(mark.place)], lines) is some(problem) {
+      if @problem(at, lines) is some(problem) {
         anomalies.push(printed(@vote_cells(label, mark, lines[at]) + [problem]))
       }
     }
@@ -381,8 +398,7 @@ pub fn Session.ruling_row(self, ruling: Ruling, lines: [Int]) -> List<Text> {
 }
 
 fn Session.is_own(self, mark: Mark) -> Bool {
-  (seats, _) = replay(@possible_events(), @days[Int(mark.motion)])
-  seats[Int(mark.place)] == :held(mark.person)
+  @roll(mark.motion)[Int(mark.place)] == :held(mark.person)
 }
 
 fn is_same_voter(a: Mark, b: Mark) -> Bool { Mark { ..a, way: b.way } == b }
@@ -416,8 +432,7 @@ pub fn Session.is_last_at_fault(self, rulings: [Ruling]) -> Bool {
 // Returns the Ruling cell of the upheld mark at a line. The session is as the rulings leave it.
 fn Session.upheld(self, line: Int, lines: [Int]) -> Text {
   at = lines.find(line) else panic("an upheld mark is kept")
-  (seats, _) = replay(@possible_events(), @days[Int(@marks[at].motion)])
-  problem = @problem(at, seats[Int(@marks[at].place)], lines) else return "upheld"
+  problem = @problem(at, lines) else return "upheld"
   "upheld ({problem})"
 }
 
