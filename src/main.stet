@@ -36,11 +36,22 @@ table Cause       | exit_code: u8 {
   rejected_roll   | 4
 }
 
-type Failure { cause: Cause, message: Text, spellings: (Text, Text)? = none }
+type Failure { cause: Cause, message: Text }
 
-fn Failure.describe(self) -> Text {
-  (earlier, later) = @spellings else return names.spell_out(@message)
-  names.spell_out("{@message}, as \"{earlier}\" and as \"{later}\"")
+fn refusal(file: cli.File, problem: Str) -> Failure {
+  Failure { cause: :invalid_input, message: "{file}: {problem}" }
+}
+
+fn rejection(rejected: roll.Rejected) -> Failure {
+  detail: Text = match rejected.reason {
+    :lookalike_seats(earlier, later) => names.both_spellings(earlier, later)
+    :repeat_or_breakdown => "or the roll module failed"
+  }
+
+  Failure {
+    cause: :rejected_roll,
+    message: "the roll for {rejected.date} is rejected: it lists a seat twice, {detail}",
+  }
 }
 
 fn read_text(file: cli.File) -> Text {
@@ -97,18 +108,10 @@ fn run(options: Options) {
   }
 
   history = read_text(options.history)
-  book = Book.load(history) catch e {
-    fail Failure { cause: :invalid_input, message: "{options.history}: {e.message}" }
-  }
+  book = Book.load(history) catch e { fail refusal(options.history, e.message) }
 
   text = read_text(options.divisions)
-  lists = divisions.parse(text) catch e {
-    fail Failure {
-      cause: :invalid_input,
-      message: "{options.divisions}: {e.message}",
-      spellings: e.spellings,
-    }
-  }
+  lists = divisions.parse(text) catch e { fail refusal(options.divisions, e.message) }
 
   // The rulings aren't read until every roll has been accepted, since that mistake comes first.
   outcomes = session.outcomes(lists, book) catch e { fail rejection(e) }
@@ -133,28 +136,17 @@ fn apply_rulings(
   text = read_text(file)
   session.after_rulings(lists, outcomes, rulings.parse(text, lists), book) catch e {
     fail match e {
-      InvalidFile(problem) => Failure {
-        cause: :invalid_input,
-        message: "{file}: {problem.message}",
-      }
+      InvalidFile(problem) => refusal(file, problem.message)
       roll.Rejected(rejected) => rejection(rejected)
     }
-  }
-}
-
-fn rejection(rejected: roll.Rejected) -> Failure {
-  doubt = if rejected.spellings is none { ", or the roll module failed" } else { "" }
-  Failure {
-    cause: :rejected_roll,
-    message: "the roll for {rejected.date} is rejected: it lists a seat twice{doubt}",
-    spellings: rejected.spellings,
   }
 }
 
 fn main() -> u8 {
   options = cli.read<Options>("tally", reject_repeats: true) catch e { return cli.report(e) }
   run(options) catch failure {
-    return io.report(failure.cause.exit_code, "tally: {system.unquoted_line(failure.describe())}")
+    message = names.spell_out(failure.message)
+    return io.report(failure.cause.exit_code, "tally: {system.unquoted_line(message)}")
   }
 
   0

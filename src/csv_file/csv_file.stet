@@ -4,7 +4,12 @@ pub module
 
 import csv
 
+// Why a file is refused. The message doesn't name the file.
 pub data InvalidFile { message: Text }
+
+pub fn mistake(line: Int, problem: Str) -> InvalidFile {
+  InvalidFile { message: "line {line}: {problem}" }
+}
 
 const padding = ascii_set(" \t")  // This is what `trim_cells` removes.
 
@@ -24,9 +29,7 @@ pub fn read_row<Row: csv.Csv + Owned>(edit source: csv.LineReader, line: Str, nu
     fails InvalidFile {
   is_in_header = source.names.is_empty()
   found = source.add_line(line)
-  if source.is_mid_row() or line.has('\r') {
-    fail InvalidFile { message: "line {number}: {runs_over}" }
-  }
+  if source.is_mid_row() or line.has('\r') { fail mistake(number, runs_over) }
 
   match found {
     :row => source.decode<Row>(csv.RecordOptions { trim_cells: true }) catch problem {

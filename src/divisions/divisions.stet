@@ -3,7 +3,7 @@
 pub module
 
 import csv
-import csv_file
+import csv_file { InvalidFile, mistake }
 import names { Name, appearance }
 import time
 
@@ -13,9 +13,6 @@ pub type Choice = aye | no | abstain
 pub data Vote { line: Size, seat: Text, member: Text, choice: Choice }
 
 pub data Division { name: Text, date: time.Date, votes: List<Vote> }
-
-// `spellings` has the two names that look the same, if that's what is wrong.
-pub data InvalidList { message: Text, spellings: (Text, Text)? = none }
 
 data Row { division: Name, date: DateCell, seat: Name, member: Name, vote: Choice }
 
@@ -46,7 +43,7 @@ fn is_midnight(text: Str) -> Bool {
 }
 
 // Returns the divisions in the order of their first rows. A division's rows needn't be together.
-pub fn parse(text: Str) -> List<Division> fails InvalidList {
+pub fn parse(text: Str) -> List<Division> fails InvalidFile {
   claim if succeeds { group_rows(text) returned result }
 
   // No two divisions look the same.
@@ -58,18 +55,10 @@ pub fn parse(text: Str) -> List<Division> fails InvalidList {
     }
   }
 
-  session = group_rows(text) catch e {
-    fail match e {
-      csv_file.InvalidFile(problem) => InvalidList { message: problem.message }
-      InvalidList(problem) => problem
-    }
-  }
-
+  session = group_rows(text)
   if names.find_lookalikes(session.map(division => division.name[..])) is some((earlier, later)) {
-    fail InvalidList {
-      message: "line {session[later].votes[0].line}: a division is spelled in two ways",
-      spellings: (session[earlier].name, session[later].name),
-    }
+    both = names.both_spellings(session[earlier].name, session[later].name)
+    fail mistake(session[later].votes[0].line, "a division is spelled in two ways, {both}")
   }
 
   session
@@ -173,9 +162,7 @@ fn Session.add(edit self, take row: Row, line: Size) {
 
   // There's no telling which date is the mistake, and so which roll applies.
   if date != division.date {
-    fail InvalidList {
-      message: "line {line}: division {row.division} is dated both {division.date} and {date}",
-    }
+    fail mistake(line, "division {row.division} is dated both {division.date} and {date}")
   }
 
   division.votes.push(Vote { line, seat: row.seat, member: row.member, choice: row.vote })

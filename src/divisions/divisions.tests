@@ -99,10 +99,8 @@ test "names that look the same are refused at the later one's first line, whatev
     A B,{date},B,Ben,no
     """
 
-  expect parse(header + rows) fails InvalidList {
-    message: "line 4: a division is spelled in two ways",
-    spellings: ("A  B", "A B"),
-  }
+  expect refusal(header + rows)
+    == `line 4: a division is spelled in two ways, as "A  B" and as "A B"`
 }
 
 test "a row that can't be read is refused, with its line" {

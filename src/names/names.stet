@@ -53,6 +53,9 @@ pub fn find_lookalikes(names: [Str]) -> (Size, Size)? {
   none
 }
 
+// How a message gives two names that look the same.
+pub fn both_spellings(earlier: Str, later: Str) -> Text { "as \"{earlier}\" and as \"{later}\"" }
+
 // Writes each character that a reader couldn't make out as a code, such as <U+00A0>, since names
 // are matched by their exact spelling. That includes one that composing (NFC) would change, such as
 // an accent that's typed apart from its letter, which looks no different from the composed form.

@@ -22,9 +22,11 @@ pub type Roll {
     position < @seats.size and @seats[position].name == name
   }
 
-// `spellings` has two seats of the keeper's answer that look the same. It's none if the answer
-// repeated a name exactly, or the keeper broke down while answering.
-pub data Rejected { date: time.Date, spellings: (Text, Text)? = none }
+pub data Rejected { date: time.Date, reason: Reason }
+
+pub type Reason =
+  | lookalike_seats(earlier: Text, later: Text)
+  | repeat_or_breakdown  // An exact repeat and a keeper that broke down both come as a panic.
 
 pub fn Roll.on(book: Book, date: time.Date) -> Roll fails Rejected {
   // A roll is just what the keeper answered for that date.
@@ -35,7 +37,7 @@ pub fn Roll.on(book: Book, date: time.Date) -> Roll fails Rejected {
   // An answer that breaks the port's guarded claim is a panic, which this turns into a failure.
   tasks.isolated(() => Roll.new(date, book.seats_on(date))) catch tasks.StopReport(stop) {
     if stop.reason is not :panic { panic("asking for a roll was stopped: {stop.reason}") }
-    fail Rejected { date }
+    fail Rejected { date, reason: :repeat_or_breakdown }
   }
 }
 
@@ -53,7 +55,7 @@ fn Roll.new(date: time.Date, seats: [Seat]) -> Roll fails Rejected {
   }
 
   if names.find_lookalikes(seats.map(seat => seat.name[..])) is some((earlier, later)) {
-    fail Rejected { date, spellings: (seats[earlier].name, seats[later].name) }
+    fail Rejected { date, reason: :lookalike_seats(seats[earlier].name, seats[later].name) }
   }
 
   var positions = Map<Text, Size>()

@@ -47,7 +47,7 @@ test "an answer that lists a seat twice is rejected" {
   Keeper.seats_on.answer_next([held("North", "Ada"), held("South", "Ben"), again])
   expect Roll.on(book, day("2026-01-05")) fails Rejected {
     date: day("2026-01-05"),
-    spellings: none,
+    reason: :repeat_or_breakdown,
   }
 }
 
@@ -56,7 +56,7 @@ test "a roll is rejected just while two of its seats look the same, whoever hold
   expect Roll.on(book, day("2026-03-14")).seats.size == 3
   expect Roll.on(book, day("2026-03-15")) fails Rejected {
     date: day("2026-03-15"),
-    spellings: ("South", "South\u{a0}"),
+    reason: :lookalike_seats("South", "South\u{a0}"),
   }
 
   expect Roll.on(book, day("2026-04-01")).seats.size == 3

@@ -3,7 +3,7 @@
 pub module
 
 import csv
-import csv_file { InvalidFile }
+import csv_file { InvalidFile, mistake }
 import divisions { Division, Vote }
 import names { Name, looks_blank }
 
@@ -128,8 +128,4 @@ fn vote_on(line: Int, votes: [Vote]) -> read Vote? {
 
 fn unless_blank(given: Str, written: Str) -> Text {
   if looks_blank(given) { written } else { given }
-}
-
-pub fn mistake(line: Size, problem: Str) -> InvalidFile {
-  InvalidFile { message: "line {line}: {problem}" }
 }

@@ -1,10 +1,10 @@
 // Checks the clerks' rulings on one division against its roll, and applies them.
 pub module
 
-import csv_file { InvalidFile }
+import csv_file { InvalidFile, mistake }
 import divisions { Choice, Division, Vote }
 import roll { Roll }
-import rulings { Ruling, Rulings, mistake }
+import rulings { Ruling, Rulings }
 import roll/keeper { Seat }
 import ./anomalies { is_holders_own, is_same_voter }
 import ./tally { Column, belongs_in, chose, has_holders_vote }
