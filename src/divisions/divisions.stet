@@ -102,24 +102,24 @@ fn group_rows(text: Str) -> List<Division> {
     result.sum(division => division.votes.size) == csv.LineReader.decode.calls.size
   }
 
-  var reader = csv_file.reader(text), session = Session { by_name: Map() }
+  var reader = csv_file.reader(text), grouping = Grouping { by_name: Map() }
   for at, line in text.lines() {
     invariant csv.LineReader.add_line.calls.size == at
     invariant csv.LineReader.add_line.calls.count(call => call.result is :row)
       == csv.LineReader.decode.calls.size
     invariant every csv.LineReader.decode<Row>(source, _) returned row {
-      session.by_name.get(row.division) is some(division) and holds(division, row, source.line)
+      grouping.by_name.get(row.division) is some(division) and holds(division, row, source.line)
     }
 
-    invariant session.by_name.values().sum(division => division.votes.size)
+    invariant grouping.by_name.values().sum(division => division.votes.size)
       == csv.LineReader.decode.calls.size
 
     row = csv_file.read_row<Row>(edit reader, line, at + 1) else continue
-    session.add(row, reader.line)
+    grouping.add(row, reader.line)
   }
 
   csv_file.finish<Row>(reader)
-  session.by_name.values()
+  grouping.by_name.values()
 }
 
 spec fn vote_in(row: Row, line: Size) -> Vote {
@@ -135,15 +135,15 @@ spec fn holds(division: Division, row: Row, line: Int) -> Bool {
   }
 }
 
-// The divisions that have been read so far.
-type Session { by_name: Map<Text, Division> }
+// The rows that have been read so far, grouped into divisions.
+type Grouping { by_name: Map<Text, Division> }
   claim every name, division in @by_name { division.name == name }
 
-spec fn Session.votes_of(self, name: Text) -> [Vote] {
+spec fn Grouping.votes_of(self, name: Text) -> [Vote] {
   if @by_name.get(name) is some(division) { division.votes } else { [] }
 }
 
-fn Session.add(edit self, take row: Row, line: Size) {
+fn Grouping.add(edit self, take row: Row, line: Size) {
   claim fails
     == ((old @by_name).get(old row.division) is some(known) and known.date != old row.date.value)
   claim if succeeds {
