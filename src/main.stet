@@ -10,6 +10,8 @@ import names
 import roll
 import rulings
 import system
+import printing/shortening
+import printing/spelling { spell_out }
 import roll/keeper { Book, Keeper }
 import tally/session { Outcome }
 import ./report
@@ -19,7 +21,7 @@ data Options {
   history: cli.File,  // a CSV file of seat changes: date,change,seat,holder,into
   divisions: cli.File,  // a CSV file of votes: division,date,seat,member,vote
   rulings: cli.File?,  // a CSV file of the clerks' rulings: division,line,ruling,seat,member,reason
-  name_width: names.Width?,  // shorten each division's name to N columns
+  name_width: shortening.Width?,  // shorten each division's name to N columns
 }
 
 Options is cli.Cli {
@@ -145,7 +147,7 @@ fn apply_rulings(
 fn main() -> u8 {
   options = cli.read<Options>("tally", reject_repeats: true) catch e { return cli.report(e) }
   run(options) catch failure {
-    message = names.spell_out(failure.message)
+    message = spell_out(failure.message)
     return io.report(failure.cause.exit_code, "tally: {system.unquoted_line(message)}")
   }
 

@@ -1,11 +1,12 @@
-// Lays out the official tally, and the anomalies and the rulings below it.
+// Words the official tally, and the anomalies and the rulings below it.
 import divisions { Vote }
-import names { appearance, spell_out }
+import names { appearance }
 import rulings { Decision }
-import unicode
+import printing/layout { lay_out }
+import printing/shortening
+import printing/spelling { spell_out }
 import tally/anomalies { Anomaly, Fault }
 import tally/session { Outcome }
-import ./direction { hold_in_place }
 
 const anomaly_heading: List<Text> = ["Division", "Line", "Seat", "Member", "Vote", "Problem"]
 
@@ -13,14 +14,10 @@ const ruling_heading: List<Text> = [
   "Division", "Line", "Seat", "Member", "Vote", "Ruling", "Reason",
 ]
 
-// A wider cell pushes the rest of its own row along. Otherwise one very long name would be paid for
-// in every row.
-const max_column_width = 200
-
 // A division's outcome, and the name that it's printed under in every table.
 pub type Entry { name: Text, outcome: read Outcome }
 
-pub fn name_divisions(outcomes: [Outcome], name_width: names.Width?) -> List<Entry> {
+pub fn name_divisions(outcomes: [Outcome], name_width: shortening.Width?) -> List<Entry> {
   // The width changes nothing but names, and no division is added, dropped or moved.
   claim result.size == outcomes.size
   claim every at, outcome in outcomes { identical(result[at].outcome, outcome) }
@@ -35,13 +32,13 @@ pub fn name_divisions(outcomes: [Outcome], name_width: names.Width?) -> List<Ent
   }
 
   claim if name_width is some(width) {
-    every at, name in names.fit(outcomes.map(outcome => outcome.division[..]), width) {
+    every at, name in shortening.fit(outcomes.map(outcome => outcome.division[..]), width) {
       result[at].name == name
     }
   }
 
   printed = if name_width is some(width) {
-    names.fit(outcomes.map(outcome => outcome.division[..]), width)
+    shortening.fit(outcomes.map(outcome => outcome.division[..]), width)
   } else {
     outcomes.map(outcome => spell_out(outcome.division))
   }
@@ -177,32 +174,4 @@ fn describe_decision(decision: Decision, fault: Fault?) -> Text {
     :amend(seat, member) => "read as {spell_out(member)} for {spell_out(seat)}"
     :uphold => if fault is some(problem) { "upheld ({describe(problem)})" } else { "upheld" }
   }
-}
-
-// Columns past the end of `alignments` are aligned left. The cells' names have to be spelled out
-// already.
-fn lay_out(rows: [List<Text>], alignments: [unicode.Align]) -> Text {
-  widths = List.filled_by(rows[0].size, column => column_width(rows, column))
-
-  var text = ""
-  for row in rows {
-    cells = List.filled_by(row.size, column => match alignments.get(column) else :left {
-      :left => unicode.pad_end(hold_in_place(row[column]), widths[column])
-      :right => unicode.pad_start(hold_in_place(row[column]), widths[column])
-    })
-
-    text += "{cells.join("  ").trim_end()}\n"
-  }
-
-  text
-}
-
-fn column_width(rows: [List<Text>], column: Size) -> Int {
-  var widest = 0
-  for row in rows {
-    width = unicode.display_width(row[column])
-    if widest < width <= max_column_width { widest = width }
-  }
-
-  widest
 }

@@ -1,8 +1,7 @@
-// The names of seats, members and divisions.
+// Says which names of seats, members and divisions are blank, and which look the same.
 pub module
 
 import unicode
-import ./composing { Composer }
 
 pub type Name = Text where not looks_blank(it), "can't be blank"
 
@@ -15,7 +14,7 @@ pub fn looks_blank(text: Str) -> Bool {
   true
 }
 
-fn is_invisible(char: Char) -> Bool {
+pub fn is_invisible(char: Char) -> Bool {
   char.is_space()
     or unicode.is_default_ignorable(char)
     or unicode.category(char) is :control | :format
@@ -55,133 +54,3 @@ pub fn find_lookalikes(names: [Str]) -> (Size, Size)? {
 
 // How a message gives two names that look the same.
 pub fn both_spellings(earlier: Str, later: Str) -> Text { "as \"{earlier}\" and as \"{later}\"" }
-
-// Writes each character that a reader couldn't make out as a code, such as <U+00A0>, since names
-// are matched by their exact spelling. That includes one that composing (NFC) would change, such as
-// an accent that's typed apart from its letter, which looks no different from the composed form.
-pub fn spell_out(text: Str) -> Text {
-  is_composed = unicode.nfc(text) == text
-  var spelled = "", composer = Composer.new()
-  for char in text.replace("<U+", "<U+003C>U+").chars {
-    is_changed = not is_composed and composer.add(char)
-    if char is ' '..='~'
-        or (not is_changed and unicode.is_printable(char) and not is_invisible(char)) {
-      spelled.push_char(char)
-    } else {
-      spelled += "<U+{Int(char).hex(4).upper_ascii()}>"
-    }
-  }
-
-  spelled
-}
-
-pub type Width = Int where 9 <= it <= 200
-
-// Spells out each name, and shortens those that are too wide. A name stays whole if its short form
-// would look the same as another in the result, since a reader couldn't tell them apart.
-pub fn fit(names: [Str], width: Width) -> List<Text> {
-  claim result.size == names.size
-
-  // Each name is shortened, unless its short form looks like another's short or whole form.
-  claim every at, name in names {
-    result[at] == shorten(spell_out(name), width)
-      or (result[at] == spell_out(name) and could_be_mistaken(names, at, width))
-  }
-
-  // Shortening never makes two names look the same.
-  claim every at in 0..names.size {
-    if has_lookalike(result, at) { result[at] == spell_out(names[at]) }
-  }
-
-  whole = names.map(name => spell_out(name))
-  var fitted = whole.map(name => shorten(name, width))
-
-  // A name that's made whole again may look like another's short form, so this can take rounds.
-  loop {
-    invariant fitted.size == names.size
-    invariant every at, name in names {
-      fitted[at] == shorten(spell_out(name), width)
-        or (fitted[at] == spell_out(name) and could_be_mistaken(names, at, width))
-    }
-
-    is_shared = have_lookalikes(fitted)
-    restored = List.filled_by(names.size, at => if is_shared[at] { whole[at] } else { fitted[at] })
-    if restored == fitted { return fitted }
-    fitted = restored
-  }
-}
-
-spec fn could_be_mistaken(names: [Str], at: Size, width: Width) -> Bool {
-  at < names.size and any other, name in names {
-    other != at
-      and (appearance(shorten(spell_out(names[at]), width))
-          == appearance(shorten(spell_out(name), width))
-        or appearance(shorten(spell_out(names[at]), width)) == appearance(spell_out(name)))
-  }
-}
-
-pub spec fn has_lookalike(names: [Text], at: Size) -> Bool {
-  at < names.size
-    and any other, name in names { other != at and appearance(name) == appearance(names[at]) }
-}
-
-fn have_lookalikes(names: [Text]) -> List<Bool> {
-  claim result.size == names.size
-  claim every at in 0..names.size { result[at] == has_lookalike(names, at) }
-
-  var is_shared = List.filled(names.size, false), positions = Map<Text, Size>()
-  for at, name in names {
-    invariant is_shared.size == names.size
-    invariant every done in 0..at { positions.has(appearance(names[done])) }
-    invariant every seen, done in positions { done < at and appearance(names[done]) == seen }
-    invariant every done in 0..at {
-      if positions.get(appearance(names[done])) is some(earliest) and earliest != done {
-        is_shared[done] and is_shared[earliest]
-      }
-    }
-
-    invariant every other in 0..names.size {
-      if is_shared[other] { has_lookalike(names, other) }
-    }
-
-    first = positions.get_or_insert(appearance(name), at)
-    if first != at {
-      is_shared[first] = true
-      is_shared[at] = true
-    }
-  }
-
-  is_shared
-}
-
-const ellipsis = "..."
-
-// Leaves out the middle of a name that's wider than `width`. It has to be spelled out already.
-fn shorten(spelled: Str, width: Width) -> Text {
-  claim if unicode.display_width(spelled) <= width { result == spelled }
-
-  if unicode.display_width(spelled) <= width { return spelled }
-
-  room = width - ellipsis.size
-  cuts = cut_points(spelled)
-  beginning = cuts.partition_point(at => unicode.display_width(spelled[..at]) <= room.ceil_div(2))
-  end = cuts.partition_point(at => unicode.display_width(spelled[at..]) > room / 2)
-  "{spelled[..cuts[beginning - 1]]}{ellipsis}{spelled[cuts[end]..]}"
-}
-
-// Returns the offsets, from 0 to the size, that are inside neither a code nor what a reader sees as
-// one character. Once a name is spelled out, every "<U+" in it begins a code.
-fn cut_points(spelled: Str) -> List<Size> {
-  var cuts: List<Size> = [0], at = 0, is_in_code = false
-  for character in unicode.graphemes(spelled) {
-    for byte in character.bytes {
-      if spelled.bytes[at..].starts_with("<U+") { is_in_code = true }
-      if byte == '>' { is_in_code = false }
-      at += 1
-    }
-
-    if not is_in_code or at == spelled.size { cuts.push(at) }
-  }
-
-  cuts
-}

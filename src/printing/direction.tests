@@ -1,3 +1,6 @@
+import names
+import ./layout { lay_out }
+
 // The first and last of each run of bidirectional class R, AL or AN, as ICU gives them for Unicode
 // 15. Only those classes can take the cells beside them out of order. A code that wasn't assigned
 // then has the class that a viewer would assume.
