@@ -56,7 +56,8 @@ pub fn parse(text: Str) -> List<Division> fails InvalidFile {
   }
 
   session = group_rows(text)
-  if names.find_lookalikes(session.map(division => division.name[..])) is some((earlier, later)) {
+  if names.first_lookalike_pair(session.map(division => division.name[..]))
+      is some((earlier, later)) {
     both = names.both_spellings(session[earlier].name, session[later].name)
     fail mistake(session[later].votes[0].line, "a division is spelled in two ways, {both}")
   }

@@ -30,8 +30,36 @@ pub fn appearance(name: Str) -> Text {
   unicode.nfc(unicode.words(seen).join(" "))
 }
 
+// For each name, returns the position of the earliest one that looks the same, which may be itself.
+pub fn earliest_alike(names: [Str]) -> List<Size> {
+  claim result.size == names.size
+  claim every at, first in result {
+    first <= at and appearance(names[first]) == appearance(names[at])
+  }
+
+  claim every later in 0..names.size {
+    every earlier in 0..later {
+      if appearance(names[earlier]) == appearance(names[later]) { result[earlier] == result[later] }
+    }
+  }
+
+  var earliest = List<Size>(), positions = Map<Text, Size>()
+  for at, name in names {
+    invariant earliest.size == at
+    invariant every done, first in earliest {
+      first <= done and positions.get(appearance(names[done])) == first
+    }
+
+    invariant every seen, done in positions { done < at and appearance(names[done]) == seen }
+
+    earliest.push(positions.get_or_insert(appearance(name), at))
+  }
+
+  earliest
+}
+
 // Returns the positions of the first two names that look the same, the earlier one first.
-pub fn find_lookalikes(names: [Str]) -> (Size, Size)? {
+pub fn first_lookalike_pair(names: [Str]) -> (Size, Size)? {
   claim if result is some((earlier, later)) {
     earlier < later < names.size and appearance(names[earlier]) == appearance(names[later])
   } else {
@@ -40,12 +68,10 @@ pub fn find_lookalikes(names: [Str]) -> (Size, Size)? {
     }
   }
 
-  var positions = Map<Text, Size>()
-  for at, name in names {
-    invariant every done in 0..at { positions.get(appearance(names[done])) == done }
-    invariant every seen, done in positions { done < at and appearance(names[done]) == seen }
+  earliest = earliest_alike(names)
+  for at, first in earliest {
+    invariant every done in 0..at { earliest[done] == done }
 
-    first = positions.get_or_insert(appearance(name), at)
     if first != at { return (first, at) }
   }
 

@@ -1,7 +1,7 @@
 // Shortens names to a width, without letting two of them look the same.
 pub module
 
-import names { appearance }
+import names { appearance, earliest_alike }
 import unicode
 import ./spelling { spell_out }
 
@@ -34,8 +34,7 @@ pub fn fit(names: [Str], width: Width) -> List<Text> {
         or (fitted[at] == spell_out(name) and could_be_mistaken(names, at, width))
     }
 
-    is_shared = have_lookalikes(fitted)
-    restored = List.filled_by(names.size, at => if is_shared[at] { whole[at] } else { fitted[at] })
+    restored = restore_lookalikes(fitted, whole)
     if restored == fitted { return fitted }
     fitted = restored
   }
@@ -50,38 +49,41 @@ spec fn could_be_mistaken(names: [Str], at: Size, width: Width) -> Bool {
   }
 }
 
-pub spec fn has_lookalike(names: [Text], at: Size) -> Bool {
+spec fn has_lookalike(names: [Text], at: Size) -> Bool {
   at < names.size
     and any other, name in names { other != at and appearance(name) == appearance(names[at]) }
 }
 
-fn have_lookalikes(names: [Text]) -> List<Bool> {
-  claim result.size == names.size
-  claim every at in 0..names.size { result[at] == has_lookalike(names, at) }
+// Gives each name that looks like another its whole form again.
+fn restore_lookalikes(fitted: [Text], whole: [Text]) -> List<Text> {
+  proved require whole.size == fitted.size
+  claim result.size == fitted.size
+  claim every at in 0..fitted.size {
+    result[at] == if has_lookalike(fitted, at) { whole[at] } else { fitted[at] }
+  }
 
-  var is_shared = List.filled(names.size, false), positions = Map<Text, Size>()
-  for at, name in names {
-    invariant is_shared.size == names.size
-    invariant every done in 0..at { positions.has(appearance(names[done])) }
-    invariant every seen, done in positions { done < at and appearance(names[done]) == seen }
+  earliest = earliest_alike(fitted.map(name => name[..]))
+  var restored = copy fitted
+  for at, first in earliest {
+    invariant restored.size == fitted.size
+    invariant every other in 0..fitted.size {
+      restored[other] == fitted[other]
+        or (restored[other] == whole[other] and has_lookalike(fitted, other))
+    }
+
     invariant every done in 0..at {
-      if positions.get(appearance(names[done])) is some(earliest) and earliest != done {
-        is_shared[done] and is_shared[earliest]
+      if earliest[done] != done {
+        restored[done] == whole[done] and restored[earliest[done]] == whole[earliest[done]]
       }
     }
 
-    invariant every other in 0..names.size {
-      if is_shared[other] { has_lookalike(names, other) }
-    }
-
-    first = positions.get_or_insert(appearance(name), at)
     if first != at {
-      is_shared[first] = true
-      is_shared[at] = true
+      restored[first] = whole[first]
+      restored[at] = whole[at]
     }
   }
 
-  is_shared
+  restored
 }
 
 const ellipsis = "..."

@@ -1,4 +1,4 @@
-import names { find_lookalikes }
+import names { first_lookalike_pair }
 
 test "a name that's too wide keeps its beginning and its end, and the beginning gets an odd column" {
   expect shorten("Finance Bill: Report Stage: New Clause 12", 24) == "Finance Bil... Clause 12"
@@ -110,7 +110,7 @@ test "names that looked different still do, and only stay too wide if they must"
 
   width = Width(each(9..=12))
   fitted = fit(whole.map(name => name[..]), width)
-  expect find_lookalikes(fitted.map(name => name[..])) is none
+  expect first_lookalike_pair(fitted.map(name => name[..])) is none
   for at, name in whole {
     short = shorten(name, width)
     is_taken = whole.count(other => appearance(shorten(other, width)) == appearance(short)) > 1

@@ -54,7 +54,7 @@ fn Roll.new(date: time.Date, seats: [Seat]) -> Roll fails Rejected {
     }
   }
 
-  if names.find_lookalikes(seats.map(seat => seat.name[..])) is some((earlier, later)) {
+  if names.first_lookalike_pair(seats.map(seat => seat.name[..])) is some((earlier, later)) {
     fail Rejected { date, reason: :lookalike_seats(seats[earlier].name, seats[later].name) }
   }
 
