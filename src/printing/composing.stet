@@ -19,19 +19,33 @@ pub fn Composer.add(edit self, next: Char) -> Bool {
   @letter.push_char(next)
   composed = unicode.nfc(@letter)
   is_changed = composed != @letter
-
-  // No more than the first of a class's loose marks can still join the letter, so a third makes no
-  // difference. Keeping them all would take quadratic time.
-  var class: Int? = none, run = 0
-  for char in composed.chars {
-    own_class = mark_classes.get(char)
-    if run == 0 or own_class is none { @letter.clear() }
-    run = if own_class is not none and own_class == class { run + 1 } else { 1 }
-    class = own_class
-    if run <= 2 { @letter.push_char(char) }
-  }
-
+  keep_last_letter(edit @letter, composed)
   is_changed
+}
+
+// Of the marks that composing has left apart from their letter, only the first of each combining
+// class can still join it. A second stands for all the rest, since keeping them would take
+// quadratic time.
+const marks_kept_per_class = 2
+
+// Sets `letter` to the last base character of `composed`, and the first marks of each class after
+// it. Composing has sorted the marks, so those of one class are together.
+fn keep_last_letter(edit letter: Text, composed: Str) {
+  letter.clear()
+  var previous_class: Int? = none, place_in_class = 0
+  for char in composed.chars {
+    class = mark_classes.get(char)
+    if class is none {
+      // A base character begins a new letter.
+      letter.clear()
+      letter.push_char(char)
+    } else {
+      place_in_class = if class == previous_class { place_in_class + 1 } else { 1 }
+      if place_in_class <= marks_kept_per_class { letter.push_char(char) }
+    }
+
+    previous_class = class
+  }
 }
 
 // A number for the combining class of each mark that composing may move or join. Base characters

@@ -10,8 +10,13 @@ import ./composing { Composer }
 // an accent that's typed apart from its letter, which looks no different from the composed form.
 pub fn spell_out(text: Str) -> Text {
   is_composed = unicode.nfc(text) == text
+
+  // Someone may have typed what reads as a code, which would then be printed just as the character
+  // that it stands for is. So its "<" gets a code, and every "<U+" in the result begins a real one.
+  escaped = text.replace("<U+", "<U+003C>U+")
+
   var spelled = "", composer = Composer.new()
-  for char in text.replace("<U+", "<U+003C>U+").chars {
+  for char in escaped.chars {
     is_changed = not is_composed and composer.add(char)
     if char is ' '..='~'
         or (not is_changed and unicode.is_printable(char) and not is_invisible(char)) {
