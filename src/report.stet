@@ -6,7 +6,7 @@ import printing/layout { lay_out }
 import printing/shortening
 import printing/spelling { spell_out }
 import tally/anomalies { Anomaly, Fault }
-import tally/session { Outcome }
+import tally/session { Outcome, RuledVote }
 
 const anomaly_heading: List<Text> = ["Division", "Line", "Seat", "Member", "Vote", "Problem"]
 
@@ -139,13 +139,13 @@ fn describe(fault: Fault) -> Text {
 
 fn ruling_table(entries: [Entry]) -> Text {
   // Unless there are no rulings, the text ends with a table of all their rows, below its heading.
-  claim if entries.any(entry => not entry.outcome.rulings.is_empty()) {
+  claim if entries.any(entry => not entry.outcome.ruled_votes.is_empty()) {
     any lay_out(rows, _) returned table {
       result.ends_with(table) and rows == [ruling_heading] + entries.flat_map(ruling_rows)
     }
   }
 
-  count = entries.sum(entry => entry.outcome.rulings.size)
+  count = entries.sum(entry => entry.outcome.ruled_votes.size)
   if count == 0 { return "No rulings.\n" }
 
   var rows: List<List<Text>> = [ruling_heading]
@@ -155,17 +155,15 @@ fn ruling_table(entries: [Entry]) -> Text {
 
 fn ruling_rows(entry: Entry) -> List<List<Text>> {
   claim every row in result { row.first() == entry.name }
+  claim result.size == entry.outcome.ruled_votes.size
+  claim every at, ruled in entry.outcome.ruled_votes { result[at] == ruling_row(entry.name, ruled) }
 
-  // Each ruling has just one row.
-  claim is_permutation(result, entry.outcome.rulings.keys().map(vote => ruling_row(entry, vote)))
-
-  entry.outcome.rulings.keys().sorted_by(vote => vote.line).map(vote => ruling_row(entry, vote))
+  entry.outcome.ruled_votes.map(ruled => ruling_row(entry.name, ruled))
 }
 
-fn ruling_row(entry: Entry, vote: Vote) -> List<Text> {
-  ruling = entry.outcome.rulings[vote]
-  decision = describe_decision(ruling.decision, entry.outcome.upheld_faults.get(vote))
-  vote_cells(entry.name, vote) + [decision, spell_out(ruling.reason)]
+fn ruling_row(division: Str, ruled: RuledVote) -> List<Text> {
+  decision = describe_decision(ruled.ruling.decision, ruled.fault)
+  vote_cells(division, ruled.vote) + [decision, spell_out(ruled.ruling.reason)]
 }
 
 fn describe_decision(decision: Decision, fault: Fault?) -> Text {

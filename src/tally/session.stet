@@ -4,7 +4,7 @@ pub module
 import csv_file { InvalidFile }
 import divisions { Division, Vote }
 import roll { Roll }
-import rulings { Rulings }
+import rulings { Ruling, Rulings }
 import time
 import roll/keeper { Book }
 import ./anomalies { Anomaly, Fault, is_holders_own, is_irregular, is_same_voter }
@@ -16,9 +16,12 @@ pub data Outcome {
   date: time.Date,
   tally: Tally,
   anomalies: List<Anomaly>,
-  rulings: Rulings = Map(),
-  upheld_faults: Map<Vote, Fault> = Map(),  // These are left out of `anomalies`.
+  ruled_votes: List<RuledVote> = [],  // These are left out of `anomalies`.
 }
+
+// `vote` is as the tellers wrote it. It has a fault if it's upheld, and would otherwise be listed
+// as an anomaly.
+pub data RuledVote { vote: Vote, ruling: Ruling, fault: Fault? }
 
 // One rejected roll fails the session, so that it can't be published with a division missing.
 pub fn outcomes(session: [Division], book: Book) -> List<Outcome> fails roll.Rejected {
@@ -117,20 +120,9 @@ fn ruled_outcome(division: Division, ruled: Rulings, roll: Roll) -> Outcome fail
       and result.tally == Tally.of(after, roll)
       and result.anomalies
         == anomalies.find(after, roll).filter(anomaly => not ruled.has(anomaly.vote))
-      and identical(result.rulings, ruled)
+      and lists_each_ruling(result.ruled_votes, ruled, anomalies.find(after, roll))
   } else {
     fails
-  }
-
-  // An anomaly with a ruling keeps its fault, and no other vote is given one.
-  claim if review.apply(division, ruled, roll) returns after {
-    succeeds
-      and (every anomaly in anomalies.find(after, roll) {
-        if ruled.has(anomaly.vote) { result.upheld_faults.has(anomaly.vote) }
-      })
-      and every vote, fault in result.upheld_faults {
-        anomalies.find(after, roll).has(Anomaly { vote, fault })
-      }
   }
 
   // No anomaly drops out unless it has a ruling, or strikes have made it its holder's first vote.
@@ -158,19 +150,46 @@ fn ruled_outcome(division: Division, ruled: Rulings, roll: Roll) -> Outcome fail
   }
 
   found = anomalies.find(counted, roll)
-  var upheld_faults = Map<Vote, Fault>()
-  for anomaly in found {
-    if ruled.has(anomaly.vote) { upheld_faults[anomaly.vote] = anomaly.fault }
-  }
-
   Outcome {
     division: division.name,
     date: division.date,
     tally: Tally.of(counted, roll),
     anomalies: found.filter(anomaly => not ruled.has(anomaly.vote)),
-    rulings: ruled,
-    upheld_faults,
+    ruled_votes: list_rulings(ruled, found),
   }
+}
+
+// Each ruling is there just once. A vote among the anomalies in `found` keeps its fault, and no
+// other vote is given one.
+spec fn lists_each_ruling(listed: [RuledVote], ruled: Rulings, found: [Anomaly]) -> Bool {
+  is_permutation(listed.map(item => item.vote), ruled.keys()) and every item in listed {
+    ruled.get(item.vote) == item.ruling
+      and if item.fault is some(fault) {
+        found.has(Anomaly { vote: item.vote, fault })
+      } else {
+        every anomaly in found { anomaly.vote != item.vote }
+      }
+  }
+}
+
+// Returns the ruled votes in the order of their lines.
+fn list_rulings(ruled: Rulings, found: [Anomaly]) -> List<RuledVote> {
+  claim lists_each_ruling(result, ruled, found)
+
+  var faults = Map<Vote, Fault>()
+  for at, anomaly in found {
+    invariant every vote, fault in faults { found.has(Anomaly { vote, fault }) }
+    invariant every done in found[..at] {
+      if ruled.has(done.vote) { faults.has(done.vote) }
+    }
+
+    if ruled.has(anomaly.vote) { faults[anomaly.vote] = anomaly.fault }
+  }
+
+  votes = ruled.keys().sorted_by(vote => vote.line)
+  listed = votes.map(vote => RuledVote { vote, ruling: ruled[vote], fault: faults.get(vote) })
+  prove listed.map(item => item.vote) == votes
+  listed
 }
 
 // Taking out and amending other votes leaves this one irregular, at its new position.
