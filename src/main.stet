@@ -66,23 +66,22 @@ fn read_text(file: cli.File) -> Text {
 
 // Nothing is printed but the report on a whole session, as it was read and tallied.
 claim before io.write_stdout(output) {
-  any session.outcomes(lists, _) returned outcomes {
-    divisions.parse returned lists
-      and if rulings.parse never called {
-        any report.name_divisions(named, _) returned entries {
-          identical(named, outcomes) and output == report.format(entries).bytes
-        }
+  any report.name_divisions(tallied, _) returned entries {
+    output == report.format(entries, rulings.parse called).bytes
+      and if rulings.parse called {
+        session.after_rulings returned tallied
       } else {
-        any session.after_rulings(same_lists, as_written, ruled, _) returned revised {
-          same_lists == lists
-            and identical(as_written, outcomes)
-            and rulings.parse(session: lists) returned ruled
-            and any report.name_divisions(named, _) returned entries {
-              identical(named, revised) and output == report.format_with_rulings(entries).bytes
-            }
-        }
+        session.outcomes returned tallied
       }
   }
+}
+
+// The lists that are tallied, and the rulings that are applied to them, are the ones that were
+// read.
+claim before session.outcomes(lists, _) { divisions.parse returned lists }
+
+claim before session.after_rulings(lists, as_written, ruled, _) {
+  session.outcomes(lists, _) returned as_written and rulings.parse(session: lists) returned ruled
 }
 
 // One rejected roll is enough to stop it.
@@ -116,14 +115,11 @@ fn run(options: Options) {
   lists = divisions.parse(text) catch e { fail refusal(options.divisions, e.message) }
 
   // The rulings aren't read until every roll has been accepted, since that mistake comes first.
-  outcomes = session.outcomes(lists, book) catch e { fail rejection(e) }
-  output = if options.rulings is some(file) {
-    revised = apply_rulings(file, lists, outcomes, book)
-    report.format_with_rulings(report.name_divisions(revised, options.name_width))
-  } else {
-    report.format(report.name_divisions(outcomes, options.name_width))
-  }
+  var outcomes = session.outcomes(lists, book) catch e { fail rejection(e) }
+  if options.rulings is some(file) { outcomes = apply_rulings(file, lists, outcomes, book) }
 
+  entries = report.name_divisions(outcomes, options.name_width)
+  output = report.format(entries, shows_rulings: options.rulings is not none)
   io.write_stdout(output) catch e {
     fail Failure { cause: :lost_output, message: "the output is incomplete: {e.text()}" }
   }

@@ -8,12 +8,6 @@ import printing/spelling { spell_out }
 import tally/anomalies { Anomaly, Fault }
 import tally/session { Outcome, RuledVote }
 
-const anomaly_heading: List<Text> = ["Division", "Line", "Seat", "Member", "Vote", "Problem"]
-
-const ruling_heading: List<Text> = [
-  "Division", "Line", "Seat", "Member", "Vote", "Ruling", "Reason",
-]
-
 // A division's outcome, and the name that it's printed under in every table.
 pub type Entry { name: Text, outcome: read Outcome }
 
@@ -46,18 +40,25 @@ pub fn name_divisions(outcomes: [Outcome], name_width: shortening.Width?) -> Lis
   List.filled_by(outcomes.size, at => Entry { name: printed[at], outcome: outcomes[at] })
 }
 
-pub fn format(entries: [Entry]) -> Text {
-  claim result.starts_with(tally_table(entries)) and result.ends_with(anomaly_table(entries))
-  claim result.size == tally_table(entries).size + 1 + anomaly_table(entries).size
+// The rulings are shown if they were asked for, even if there are none.
+pub fn format(entries: [Entry], shows_rulings: Bool) -> Text {
+  // The report is its tables and nothing else, with an empty line between them.
+  spec above = tally_table(entries).bytes
+    + "\n".bytes
+    + vote_table(:anomalies, entries.flat_map(anomaly_rows)).bytes
+  claim result.bytes
+    == if shows_rulings {
+      above + "\n".bytes + vote_table(:rulings, entries.flat_map(ruling_rows)).bytes
+    } else {
+      above
+    }
 
-  "{tally_table(entries)}\n{anomaly_table(entries)}"
-}
+  var text = "{tally_table(entries)}\n{vote_table(:anomalies, entries.flat_map(anomaly_rows))}"
+  if shows_rulings {
+    text += "\n{vote_table(:rulings, entries.flat_map(ruling_rows))}"
+  }
 
-pub fn format_with_rulings(entries: [Entry]) -> Text {
-  claim result.starts_with(format(entries)) and result.ends_with(ruling_table(entries))
-  claim result.size == format(entries).size + 1 + ruling_table(entries).size
-
-  "{format(entries)}\n{ruling_table(entries)}"
+  text
 }
 
 fn tally_table(entries: [Entry]) -> Text {
@@ -92,20 +93,29 @@ fn tally_row(entry: Entry) -> List<Text> {
   ]
 }
 
-fn anomaly_table(entries: [Entry]) -> Text {
-  // Unless there are no anomalies, the text ends with a table of all their rows, below its heading.
-  claim if entries.any(entry => not entry.outcome.anomalies.is_empty()) {
-    any lay_out(rows, _) returned table {
-      result.ends_with(table) and rows == [anomaly_heading] + entries.flat_map(anomaly_rows)
+// The two tables below the tally, each of which has a row for a vote.
+table Listing | singular: Str | plural: Str | last_columns: [Str] {
+  anomalies   | "anomaly"     | "anomalies" | ["Problem"]
+  rulings     | "ruling"      | "rulings"   | ["Ruling", "Reason"]
+}
+
+fn Listing.heading(self) -> List<Text> {
+  (["Division", "Line", "Seat", "Member", "Vote"] + @last_columns).map(title => "{title}")
+}
+
+fn vote_table(listing: Listing, take rows: List<List<Text>>) -> Text {
+  // Unless there are no rows, the text ends with a table of them all, below its heading.
+  claim if not (old rows).is_empty() {
+    any lay_out(given, _) returned table {
+      result.ends_with(table) and given == [listing.heading()] + old rows
     }
   }
 
-  count = entries.sum(entry => entry.outcome.anomalies.size)
-  if count == 0 { return "No anomalies.\n" }
+  if rows.is_empty() { return "No {listing.plural}.\n" }
 
-  var rows: List<List<Text>> = [anomaly_heading]
-  rows.append(entries.flat_map(anomaly_rows))
-  "{count.with_noun("anomaly", "anomalies")}:\n{lay_out(rows, [:left, :right])}"
+  count = rows.size.with_noun(listing.singular, listing.plural)
+  rows.insert(0, listing.heading())
+  "{count}:\n{lay_out(rows, [:left, :right])}"
 }
 
 fn anomaly_rows(entry: Entry) -> List<List<Text>> {
@@ -135,22 +145,6 @@ fn describe(fault: Fault) -> Text {
     :repeats(first) => "not counted again: repeats line {first.line}"
     :contradicts(first) => "seat counted as abstaining: contradicts line {first.line}"
   }
-}
-
-fn ruling_table(entries: [Entry]) -> Text {
-  // Unless there are no rulings, the text ends with a table of all their rows, below its heading.
-  claim if entries.any(entry => not entry.outcome.ruled_votes.is_empty()) {
-    any lay_out(rows, _) returned table {
-      result.ends_with(table) and rows == [ruling_heading] + entries.flat_map(ruling_rows)
-    }
-  }
-
-  count = entries.sum(entry => entry.outcome.ruled_votes.size)
-  if count == 0 { return "No rulings.\n" }
-
-  var rows: List<List<Text>> = [ruling_heading]
-  rows.append(entries.flat_map(ruling_rows))
-  "{count.with_noun("ruling", "rulings")}:\n{lay_out(rows, [:left, :right])}"
 }
 
 fn ruling_rows(entry: Entry) -> List<List<Text>> {
