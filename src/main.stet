@@ -143,7 +143,7 @@ fn apply_rulings(
 fn main() -> u8 {
   options = cli.read<Options>("tally", reject_repeats: true) catch e { return cli.report(e) }
   run(options) catch failure {
-    message = spell_out(failure.message)
+    message = spell_out(failure.message).text
     return io.report(failure.cause.exit_code, "tally: {system.unquoted_line(message)}")
   }
 

@@ -2,14 +2,14 @@
 import divisions { Vote }
 import names { appearance }
 import rulings { Decision }
-import printing/layout { lay_out }
+import printing/layout { Row, lay_out }
 import printing/shortening
-import printing/spelling { spell_out }
+import printing/spelling { Spelled, spell_out }
 import tally/anomalies { Anomaly, Fault }
 import tally/session { Outcome, RuledVote }
 
 // A division's outcome, and the name that it's printed under in every table.
-pub type Entry { name: Text, outcome: read Outcome }
+pub type Entry { name: Spelled, outcome: read Outcome }
 
 pub fn name_divisions(outcomes: [Outcome], name_width: shortening.Width?) -> List<Entry> {
   // The width changes nothing but names, and no division is added, dropped or moved.
@@ -19,7 +19,7 @@ pub fn name_divisions(outcomes: [Outcome], name_width: shortening.Width?) -> Lis
   // A name is whole if there's no width, or if it looks the same as another division's.
   claim every at, entry in result {
     if name_width is none or any other, rival in result {
-      other != at and appearance(rival.name) == appearance(entry.name)
+      other != at and appearance(rival.name.text) == appearance(entry.name.text)
     } {
       entry.name == spell_out(outcomes[at].division)
     }
@@ -69,27 +69,25 @@ fn tally_table(entries: [Entry]) -> Text {
       and every at, entry in entries { rows[1 + at] == tally_row(entry) }
   }
 
-  var rows: List<List<Text>> = [
-    ["Division", "Date", "Ayes", "Noes", "Abstentions", "Absences", "Vacancies", "Seats"],
-  ]
-
+  heading = ["Division", "Date", "Ayes", "Noes", "Abstentions", "Absences", "Vacancies", "Seats"]
+  var rows: List<Row> = [heading.map(spell_out)]
   for entry in entries { rows.push(tally_row(entry)) }
   lay_out(rows, [:left, :left, :right, :right, :right, :right, :right, :right])
 }
 
-fn tally_row(entry: Entry) -> List<Text> {
+fn tally_row(entry: Entry) -> Row {
   claim result.first() == entry.name
 
   tally = entry.outcome.tally
   [
     entry.name,
-    "{entry.outcome.date}",
-    "{tally.ayes}",
-    "{tally.noes}",
-    "{tally.abstentions}",
-    "{tally.absences}",
-    "{tally.vacancies}",
-    "{tally.seats}",
+    spell_out("{entry.outcome.date}"),
+    spell_out("{tally.ayes}"),
+    spell_out("{tally.noes}"),
+    spell_out("{tally.abstentions}"),
+    spell_out("{tally.absences}"),
+    spell_out("{tally.vacancies}"),
+    spell_out("{tally.seats}"),
   ]
 }
 
@@ -99,11 +97,11 @@ table Listing | singular: Str | plural: Str | last_columns: [Str] {
   rulings     | "ruling"      | "rulings"   | ["Ruling", "Reason"]
 }
 
-fn Listing.heading(self) -> List<Text> {
-  (["Division", "Line", "Seat", "Member", "Vote"] + @last_columns).map(title => "{title}")
+fn Listing.heading(self) -> Row {
+  (["Division", "Line", "Seat", "Member", "Vote"] + @last_columns).map(spell_out)
 }
 
-fn vote_table(listing: Listing, take rows: List<List<Text>>) -> Text {
+fn vote_table(listing: Listing, take rows: List<Row>) -> Text {
   // Unless there are no rows, the text ends with a table of them all, below its heading.
   claim if not (old rows).is_empty() {
     any lay_out(given, _) returned table {
@@ -118,7 +116,7 @@ fn vote_table(listing: Listing, take rows: List<List<Text>>) -> Text {
   "{count}:\n{lay_out(rows, [:left, :right])}"
 }
 
-fn anomaly_rows(entry: Entry) -> List<List<Text>> {
+fn anomaly_rows(entry: Entry) -> List<Row> {
   claim every row in result { row.first() == entry.name }
   claim result.size == entry.outcome.anomalies.size
   claim every at, anomaly in entry.outcome.anomalies {
@@ -128,26 +126,31 @@ fn anomaly_rows(entry: Entry) -> List<List<Text>> {
   entry.outcome.anomalies.map(anomaly => anomaly_row(entry.name, anomaly))
 }
 
-fn anomaly_row(division: Str, anomaly: Anomaly) -> List<Text> {
-  vote_cells(division, anomaly.vote) + [describe(anomaly.fault)]
+fn anomaly_row(division: Spelled, anomaly: Anomaly) -> Row {
+  vote_cells(division, anomaly.vote) + [spell_out(describe(anomaly.fault))]
 }
 
-// The division's name is as it's printed.
-fn vote_cells(division: Str, vote: Vote) -> List<Text> {
-  [division, "{vote.line}", spell_out(vote.seat), spell_out(vote.member), vote.choice.name]
+fn vote_cells(division: Spelled, vote: Vote) -> Row {
+  [
+    division,
+    spell_out("{vote.line}"),
+    spell_out(vote.seat),
+    spell_out(vote.member),
+    spell_out(vote.choice.name),
+  ]
 }
 
 fn describe(fault: Fault) -> Text {
   match fault {
     :not_on_roll => "not counted: the seat wasn't on the roll"
     :seat_vacant => "not counted: the seat was vacant"
-    :held_by(holder) => "not counted: the seat was held by {spell_out(holder)}"
+    :held_by(holder) => "not counted: the seat was held by {holder}"
     :repeats(first) => "not counted again: repeats line {first.line}"
     :contradicts(first) => "seat counted as abstaining: contradicts line {first.line}"
   }
 }
 
-fn ruling_rows(entry: Entry) -> List<List<Text>> {
+fn ruling_rows(entry: Entry) -> List<Row> {
   claim every row in result { row.first() == entry.name }
   claim result.size == entry.outcome.ruled_votes.size
   claim every at, ruled in entry.outcome.ruled_votes { result[at] == ruling_row(entry.name, ruled) }
@@ -155,15 +158,15 @@ fn ruling_rows(entry: Entry) -> List<List<Text>> {
   entry.outcome.ruled_votes.map(ruled => ruling_row(entry.name, ruled))
 }
 
-fn ruling_row(division: Str, ruled: RuledVote) -> List<Text> {
+fn ruling_row(division: Spelled, ruled: RuledVote) -> Row {
   decision = describe_decision(ruled.ruling.decision, ruled.fault)
-  vote_cells(division, ruled.vote) + [decision, spell_out(ruled.ruling.reason)]
+  vote_cells(division, ruled.vote) + [spell_out(decision), spell_out(ruled.ruling.reason)]
 }
 
 fn describe_decision(decision: Decision, fault: Fault?) -> Text {
   match decision {
     :strike => "struck"
-    :amend(seat, member) => "read as {spell_out(member)} for {spell_out(seat)}"
+    :amend(seat, member) => "read as {member} for {seat}"
     :uphold => if fault is some(problem) { "upheld ({describe(problem)})" } else { "upheld" }
   }
 }

@@ -1,14 +1,16 @@
 // Keeps a table's cells in order in a viewer that handles right-to-left text.
 import unicode
+import ./spelling { Spelled }
 
 const left_to_right_mark = "\u{200e}"
 
-// Without the marks, the numbers and the right-to-left cells that follow this one would be mirrored
-// along with it. The cell has to be spelled out already, so that it has no direction marks of its
-// own.
-pub fn hold_in_place(cell: Str) -> Text {
-  if cell.is_ascii() or not cell.chars.any(can_reorder) { return cell }
-  "{left_to_right_mark}{cell}{left_to_right_mark}"
+// Adds a cell to a row's line, between marks if it needs them. Without those, the numbers and the
+// right-to-left cells that follow it would be mirrored along with it.
+pub fn hold_in_place(edit line: Text, cell: Spelled) {
+  needs_marks = not cell.text.is_ascii() and cell.text.chars.any(can_reorder)
+  if needs_marks { line += left_to_right_mark }
+  line += cell.text
+  if needs_marks { line += left_to_right_mark }
 }
 
 // Whether a character that can be seen is right-to-left or an Arabic number: Unicode's

@@ -1,5 +1,6 @@
 import names
 import ./layout { lay_out }
+import ./spelling { spell_out, taken_as_spelled }
 
 // The first and last of each run of bidirectional class R, AL or AN, as ICU gives them for Unicode
 // 15. Only those classes can take the cells beside them out of order. A code that wasn't assigned
@@ -75,7 +76,8 @@ test "a cell is marked just if it could reorder its row, whatever its character"
     mark = if needs_marks { "\u{200e}" } else { "" }
     cell = "{mark}{char}{mark}"
     padding = " ".repeat(3 - unicode.char_width(char))
-    expect lay_out([["One", "Two", "End"], ["{char}", "{char}", "{char}"]], [:left, :right])
+    row = List.filled(3, taken_as_spelled("{char}"))
+    expect lay_out([["One", "Two", "End"].map(spell_out), row], [:left, :right])
       == "One  Two  End\n{cell}{padding}  {padding}{cell}  {cell}\n"
   }
 }

@@ -3,13 +3,13 @@ pub module
 
 import names { appearance, earliest_alike }
 import unicode
-import ./spelling { spell_out }
+import ./spelling { Spelled, ellipsis, spell_out }
 
 pub type Width = Int where 9 <= it <= 200
 
 // Spells out each name, and shortens those that are too wide. A name stays whole if its short form
 // would look the same as another in the result, since a reader couldn't tell them apart.
-pub fn fit(names: [Str], width: Width) -> List<Text> {
+pub fn fit(names: [Str], width: Width) -> List<Spelled> {
   claim result.size == names.size
 
   // Each name is shortened, unless its short form looks like another's short or whole form.
@@ -40,29 +40,29 @@ pub fn fit(names: [Str], width: Width) -> List<Text> {
   }
 }
 
+spec fn look_alike(a: Spelled, b: Spelled) -> Bool { appearance(a.text) == appearance(b.text) }
+
 spec fn could_be_mistaken(names: [Str], at: Size, width: Width) -> Bool {
   at < names.size and any other, name in names {
     other != at
-      and (appearance(shorten(spell_out(names[at]), width))
-          == appearance(shorten(spell_out(name), width))
-        or appearance(shorten(spell_out(names[at]), width)) == appearance(spell_out(name)))
+      and (look_alike(shorten(spell_out(names[at]), width), shorten(spell_out(name), width))
+        or look_alike(shorten(spell_out(names[at]), width), spell_out(name)))
   }
 }
 
-spec fn has_lookalike(names: [Text], at: Size) -> Bool {
-  at < names.size
-    and any other, name in names { other != at and appearance(name) == appearance(names[at]) }
+spec fn has_lookalike(names: [Spelled], at: Size) -> Bool {
+  at < names.size and any other, name in names { other != at and look_alike(name, names[at]) }
 }
 
 // Gives each name that looks like another its whole form again.
-fn restore_lookalikes(fitted: [Text], whole: [Text]) -> List<Text> {
+fn restore_lookalikes(fitted: [Spelled], whole: [Spelled]) -> List<Spelled> {
   proved require whole.size == fitted.size
   claim result.size == fitted.size
   claim every at in 0..fitted.size {
     result[at] == if has_lookalike(fitted, at) { whole[at] } else { fitted[at] }
   }
 
-  earliest = earliest_alike(fitted.map(name => name[..]))
+  earliest = earliest_alike(fitted.map(name => name.text[..]))
   var restored = copy fitted
   for at, first in earliest {
     invariant restored.size == fitted.size
@@ -86,34 +86,16 @@ fn restore_lookalikes(fitted: [Text], whole: [Text]) -> List<Text> {
   restored
 }
 
-const ellipsis = "..."
+// Leaves out the middle of a name that's wider than `width`.
+fn shorten(name: Spelled, width: Width) -> Spelled {
+  claim if unicode.display_width(name.text) <= width { result == name }
 
-// Leaves out the middle of a name that's wider than `width`. It has to be spelled out already.
-fn shorten(spelled: Str, width: Width) -> Text {
-  claim if unicode.display_width(spelled) <= width { result == spelled }
-
-  if unicode.display_width(spelled) <= width { return spelled }
+  text = name.text
+  if unicode.display_width(text) <= width { return name }
 
   room = width - ellipsis.size
-  cuts = cut_points(spelled)
-  beginning = cuts.partition_point(at => unicode.display_width(spelled[..at]) <= room.ceil_div(2))
-  end = cuts.partition_point(at => unicode.display_width(spelled[at..]) > room / 2)
-  "{spelled[..cuts[beginning - 1]]}{ellipsis}{spelled[cuts[end]..]}"
-}
-
-// Returns the offsets, from 0 to the size, that are inside neither a code nor what a reader sees as
-// one character. Once a name is spelled out, every "<U+" in it begins a code.
-fn cut_points(spelled: Str) -> List<Size> {
-  var cuts: List<Size> = [0], at = 0, is_in_code = false
-  for character in unicode.graphemes(spelled) {
-    for byte in character.bytes {
-      if spelled.bytes[at..].starts_with("<U+") { is_in_code = true }
-      if byte == '>' { is_in_code = false }
-      at += 1
-    }
-
-    if not is_in_code or at == spelled.size { cuts.push(at) }
-  }
-
-  cuts
+  cuts = name.cut_points()
+  beginning = cuts.partition_point(at => unicode.display_width(text[..at]) <= room.ceil_div(2))
+  end = cuts.partition_point(at => unicode.display_width(text[at..]) > room / 2)
+  name.elide(cuts[beginning - 1], cuts[end])
 }

@@ -1,12 +1,19 @@
 import names { first_lookalike_pair }
+import ./spelling { taken_as_spelled }
+
+fn short_form(name: Str, width: Width) -> Text { shorten(spell_out(name), width).text }
+
+fn fitted_forms(names: [Str], width: Width) -> List<Text> {
+  fit(names, width).map(name => name.text)
+}
 
 test "a name that's too wide keeps its beginning and its end, and the beginning gets an odd column" {
-  expect shorten("Finance Bill: Report Stage: New Clause 12", 24) == "Finance Bil... Clause 12"
-  expect shorten("Finance Bill: Report Stage: New Clause 12", 15) == "Financ...use 12"
-  expect shorten("Business of the House", 20) == "Business ...he House"
-  expect shorten("Business of the House", 21) == "Business of the House"
-  expect shorten("a".repeat(200), 200) == "a".repeat(200)
-  expect shorten("a".repeat(201), 200) == "{"a".repeat(99)}...{"a".repeat(98)}"
+  expect short_form("Finance Bill: Report Stage: New Clause 12", 24) == "Finance Bil... Clause 12"
+  expect short_form("Finance Bill: Report Stage: New Clause 12", 15) == "Financ...use 12"
+  expect short_form("Business of the House", 20) == "Business ...he House"
+  expect short_form("Business of the House", 21) == "Business of the House"
+  expect short_form("a".repeat(200), 200) == "a".repeat(200)
+  expect short_form("a".repeat(201), 200) == "{"a".repeat(99)}...{"a".repeat(98)}"
 }
 
 test "a code is measured as it's printed, and is kept or left out whole" {
@@ -20,11 +27,11 @@ test "a code is measured as it's printed, and is kept or left out whole" {
     ("<U+00A0> is in the title", 21, "<U+003C>U...the title"),
   )
 
-  expect shorten(spell_out(name), Width(width)) == short
+  expect short_form(name, Width(width)) == short
 }
 
 test "a code that's never closed runs to the end of the text" {
-  expect shorten(" Stage: No 1<U+00Bill ", 9) == " St..."
+  expect shorten(taken_as_spelled(" Stage: No 1<U+00Bill "), 9).text == " St..."
 }
 
 // What may not be split, as it's written and as it's printed.
@@ -46,7 +53,7 @@ table Piece   | written: Str         | printed: Str         | columns: Int {
 
 test "each end has as many whole pieces as fit in its half" (pieces: List<Piece>) {
   width = Width(each(9..=40))
-  short = shorten(spell_out(pieces.map(piece => piece.written).join("")), width)
+  short = short_form(pieces.map(piece => piece.written).join(""), width)
   expect unicode.display_width(short) <= width
 
   var beginning = copy pieces, end = copy pieces
@@ -63,7 +70,7 @@ test "each end has as many whole pieces as fit in its half" (pieces: List<Piece>
 
 test "whatever its characters, a shortened name fits" (name: Text) {
   width = Width(each(9, 10, 24, 200))
-  expect unicode.display_width(shorten(spell_out(name), width)) <= width
+  expect unicode.display_width(short_form(name, width)) <= width
 }
 
 const report_stage = "Finance Bill: Report Stage: New Clause 12"
@@ -75,22 +82,24 @@ test "names stay whole if they'd look the same once shortened, and the others ar
     "Finance Bil...   Clause 12",
   )
 
-  expect fit([report_stage, "Railways Bill: Programme: Third Reading", other], 24)
+  expect fitted_forms([report_stage, "Railways Bill: Programme: Third Reading", other], 24)
     == [report_stage, "Railways Bi...rd Reading", other]
 }
 
 test "short forms look the same if they differ in spacing, but not if they differ in a code" {
-  expect fit(["A  B is the first", "A B...irst"], 11) == ["A  B is the first", "A B...irst"]
-  expect fit(["A  B C is the first", "A B  C was first"], 15)
+  expect fitted_forms(["A  B is the first", "A B...irst"], 11)
+    == ["A  B is the first", "A B...irst"]
+  expect fitted_forms(["A  B C is the first", "A B  C was first"], 15)
     == ["A  B C is the first", "A B  C was first"]
-  expect fit(["Finance Bill: Report\u{a0}1", "Finance Bill: Committee\u{2009}1"], 21)
+  expect fitted_forms(["Finance Bill: Report\u{a0}1", "Finance Bill: Committee\u{2009}1"], 21)
     == ["Finance B...<U+00A0>1", "Finance B...<U+2009>1"]
 }
 
 test "a name that has to stay whole can keep another whole, but one that's shortened can't" {
   spaced = "A     B...end"
-  expect fit([spaced, "A B and the end"], 9) == ["A  ...end", "A B...end"]
-  expect fit([spaced, "A B and the end", "A ...end"], 9) == [spaced, "A B and the end", "A ...end"]
+  expect fitted_forms([spaced, "A B and the end"], 9) == ["A  ...end", "A B...end"]
+  expect fitted_forms([spaced, "A B and the end", "A ...end"], 9)
+    == [spaced, "A B and the end", "A ...end"]
 }
 
 table Word | text: Str {
@@ -109,11 +118,11 @@ test "names that looked different still do, and only stay too wide if they must"
   whole.dedup_by(name => appearance(name))
 
   width = Width(each(9..=12))
-  fitted = fit(whole.map(name => name[..]), width)
+  fitted = fitted_forms(whole.map(name => name[..]), width)
   expect first_lookalike_pair(fitted.map(name => name[..])) is none
   for at, name in whole {
-    short = shorten(name, width)
-    is_taken = whole.count(other => appearance(shorten(other, width)) == appearance(short)) > 1
+    short = short_form(name, width)
+    is_taken = whole.count(other => appearance(short_form(other, width)) == appearance(short)) > 1
       or fitted.any(other => other != fitted[at] and appearance(other) == appearance(short))
     expect fitted[at] == if is_taken { name } else { short }
   }

@@ -1,7 +1,12 @@
 import names { looks_blank }
 import random
 
-test spell_out {
+// Lets a test give a later step text that spelling out would have changed.
+pub fn taken_as_spelled(text: Str) -> Spelled { Spelled { text } }
+
+fn spelling_of(name: Str) -> Text { spell_out(name).text }
+
+test spelling_of {
   "Бюджетныи\u{306} кодекс"      => "Бюджетныи<U+0306> кодекс"
   "Vie\u{323}\u{302}t Hà"        => "Vie<U+0323><U+0302>t Hà"
   "Viê\u{323}t"                  => "Viê<U+0323>t"
@@ -48,7 +53,7 @@ test "a character is a code just if it can't be seen, or composing wouldn't leav
     }
 
     for _ in 0..rng.below(20) { name.push_char(few[rng.below(few.size)]) }
-    spelled = spell_out(name)
+    spelled = spelling_of(name)
     expect spelled == plainly_spelled(name)
 
     // Nothing's left that could look like another spelling.
@@ -62,6 +67,6 @@ test "no character changes how the letters around it are printed, in any script"
   for code in (plane << 16)..((plane + 1) << 16) {
     char = Char.of(u32(code)) else continue
     name = "я{char}\u{323}\u{301} и\u{306}"
-    expect spell_out(name) == plainly_spelled(name)
+    expect spelling_of(name) == plainly_spelled(name)
   }
 }
