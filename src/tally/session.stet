@@ -8,7 +8,7 @@ import rulings { Ruling, Rulings }
 import time
 import roll/keeper { Book }
 import ./anomalies { Anomaly, Fault, is_holders_own, is_irregular, is_same_voter }
-import ./review { counted_as, is_struck }
+import ./apply_rulings { counted_as, is_struck }
 import ./tally { Tally }
 
 pub data Outcome {
@@ -113,7 +113,7 @@ spec fn is_left_first(votes: [Vote], at: Size, ruled: Rulings, roll: Roll) -> Bo
 
 fn ruled_outcome(division: Division, ruled: Rulings, roll: Roll) -> Outcome fails InvalidFile {
   proved require roll.date == division.date
-  claim if review.apply(division, ruled, roll) returns after {
+  claim if apply_rulings.apply(division, ruled, roll) returns after {
     succeeds
       and result.division == division.name
       and result.date == division.date
@@ -136,7 +136,7 @@ fn ruled_outcome(division: Division, ruled: Rulings, roll: Roll) -> Outcome fail
     }
   }
 
-  counted = review.apply(division, ruled, roll)
+  counted = apply_rulings.apply(division, ruled, roll)
   prove every at, vote in division.votes {
     if is_irregular(division.votes, at, roll)
         and not ruled.has(vote)
