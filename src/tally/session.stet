@@ -8,7 +8,8 @@ import rulings { Ruling, Rulings }
 import time
 import roll/keeper { Book }
 import ./anomalies { Anomaly, Fault, is_holders_own, is_irregular, is_same_voter }
-import ./apply_rulings { counted_as, is_struck }
+import ./apply_rulings { apply, counted_as }
+import ./check_rulings { is_struck }
 import ./tally { Tally }
 
 pub data Outcome {
@@ -113,7 +114,7 @@ spec fn is_left_first(votes: [Vote], at: Size, ruled: Rulings, roll: Roll) -> Bo
 
 fn ruled_outcome(division: Division, ruled: Rulings, roll: Roll) -> Outcome fails InvalidFile {
   proved require roll.date == division.date
-  claim if apply_rulings.apply(division, ruled, roll) returns after {
+  claim if apply(division, ruled, roll) returns after {
     succeeds
       and result.division == division.name
       and result.date == division.date
@@ -136,7 +137,7 @@ fn ruled_outcome(division: Division, ruled: Rulings, roll: Roll) -> Outcome fail
     }
   }
 
-  counted = apply_rulings.apply(division, ruled, roll)
+  counted = apply(division, ruled, roll)
   prove every at, vote in division.votes {
     if is_irregular(division.votes, at, roll)
         and not ruled.has(vote)
