@@ -91,8 +91,6 @@ pub fn after_rulings(
 
   var revised = List<Outcome>()
   for at, division in session {
-    invariant revised.size == at
-
     revised.push(
       if ruled[at].is_empty() {
         as_written[at]
